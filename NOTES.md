@@ -1,0 +1,17 @@
+# Notes
+
+## Open questions about the spec
+- **Which order does "reordering never increases the measured wobble" start from?** Both readings
+  hold: the result wobbles no more than the order that the caller gave, and no more than the order
+  with the calm bands in the middle. Where the two aims clash, less wobble wins, so a calm band can
+  end up on the outside.
+- **Are the samples evenly spaced in time?** The spec gives no times, so they're taken to be.
+
+## Rules that must always hold
+1. A band is as thick as its value at every sample, on one scale that all the bands share.
+2. Neighboring bands meet exactly, with no gap and no overlap.
+3. Each of my series is in exactly one band. None is lost, and none is counted twice.
+4. Reordering never makes my graph wobble more.
+5. A label never leaves its band, and a band that has room for its label gets one.
+6. Nothing is drawn outside my canvas.
+7. Data that can't be drawn is refused with a reason, and never drawn wrongly.
