@@ -1,0 +1,21 @@
+// A band before it has a place on the canvas.
+
+// Thicknesses are whole numbers of one small unit, so that stacking them and comparing two wobbles
+// involve no rounding.
+pub data Layer {
+  series: List<Int>,      // The positions, in the caller's list, of the series that it stands for.
+  thickness: List<Size>,  // One for each sample.
+}
+
+// A step goes from the sample with its number to the next one. A layer's weight over a step is
+// twice its mean thickness there.
+pub fn Layer.weight(self, step: Int) -> Int { @thickness[step] + @thickness[step + 1] }
+
+pub fn Layer.growth(self, step: Int) -> Int { @thickness[step + 1] - @thickness[step] }
+
+// A layer's thickness, for claims, which need an answer for any sample.
+pub spec fn Layer.at(self, sample: Int) -> Int {
+  claim result >= 0
+
+  if 0 <= sample < @thickness.size { @thickness[sample] } else { 0 }
+}

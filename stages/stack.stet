@@ -1,0 +1,38 @@
+// Stacks layers on the baseline that wobbles least.
+
+import ./layers { Layer }
+import ./wobble { Motion, best_shift_of }
+
+// Returns each edge's position at each sample, in the layers' unit. Layer k lies between edges k
+// and k + 1, so neighbors share an edge. Edge 0 is the baseline, which starts at 0.
+pub fn edges_of(layers: [Layer], steps: Size) -> List<List<Int>> {
+  claim result.size == layers.size + 1
+  claim every edge in result { edge.size == steps + 1 }
+  claim every step in 0..steps {
+    result[0][step + 1] - result[0][step] == best_shift_of(layers, step)
+  }
+
+  claim every k, layer in layers {
+    every sample in 0..=steps {
+      result[k + 1][sample] - result[k][sample] == layer.at(sample)
+    }
+  }
+
+  var edges: List<List<Int>> = [baseline(layers, steps)]
+  for k, layer in layers {
+    edges.push(List.filled_by(steps + 1, sample => edges[k][sample] + layer.thickness[sample]))
+  }
+
+  edges
+}
+
+fn baseline(layers: [Layer], steps: Size) -> List<Int> {
+  claim result.size == steps + 1
+  claim every step in 0..steps {
+    result[step + 1] - result[step] == best_shift_of(layers, step)
+  }
+
+  var line: List<Int> = [0]
+  for step in 0..steps { line.push(line[step] + Motion.of(layers, step).best_shift()) }
+  line
+}
