@@ -1,0 +1,81 @@
+const canvas = Extent { width: 300.0, height: 100.0 }
+
+fn one(name: Str, values: [F64]) -> Series { Series { name, values } }
+
+// Checks the rules that every layout has to keep, from the outside.
+fn expect_rules(series: [Series], size: Extent, layout: Layout) {
+  expect layout.bands.flat_map(band => band.series).sorted() == List.filled_by(series.size, k => k)
+
+  for k, band in layout.bands {
+    Outline { xs, top, bottom } = band.outline
+    expect xs.size == series[0].values.size and top.size == xs.size and bottom.size == xs.size
+    expect xs[0] == 0.0 and xs[xs.size - 1] == size.width and xs.is_sorted()
+    if k > 0 { expect top == layout.bands[k - 1].outline.bottom }
+
+    for sample in 0..xs.size {
+      expect 0.0 <= top[sample] <= bottom[sample] <= size.height
+
+      // Each series may be rounded by a billionth of the canvas.
+      wanted = band.series.sum(at => series[at].values[sample] * layout.scale / size.height)
+      drawn = (bottom[sample] - top[sample]) / size.height
+      expect (drawn - wanted).abs() <= 1e-9 * F64(band.series.size)
+    }
+  }
+}
+
+test "a lone series swells evenly about the middle of the canvas" {
+  layout = lay_out([one("rain", [2.0, 4.0, 0.0])], canvas)
+  expect layout.scale == 25.0
+  expect layout.bands[0].name == "rain"
+  expect layout.bands[0].outline.polygon().map(corner => (corner.x, corner.y))
+    == [(0.0, 25.0), (150.0, 0.0), (300.0, 50.0), (300.0, 50.0), (150.0, 100.0), (0.0, 75.0)]
+}
+
+test "series that are all zero make a line across the middle" {
+  series = [one("a", [0.0, 0.0]), one("b", [-0.0, 0.0])]
+  layout = lay_out(series, canvas)
+  expect_rules(series, canvas, layout)
+  expect layout.bands.all(band => band.outline.top == [50.0, 50.0])
+}
+
+test "ordinary series keep the rules, and fill the canvas" (first: [u8; 5], rest: List<[u8; 5]>) {
+  var series = [one("first", first.map(n => F64(n) / 10.0 + 0.1))].list()
+  for row in rest { series.push(one("another", row.map(n => F64(n) / 10.0))) }
+
+  layout = lay_out(series, canvas)
+  expect_rules(series, canvas, layout)
+  expect layout.bands[0].outline.top.has(0.0)
+  expect layout.bands[layout.bands.size - 1].outline.bottom.has(100.0)
+}
+
+test "any floats at all are refused, or else keep the rules" (rows: List<[F64; 3]>, size: Extent) {
+  series = rows.map(row => one("any", row.map(value => value.abs())))
+  layout = lay_out(series, size) catch _ { return }
+  expect_rules(series, size, layout)
+}
+
+test "huge and tiny values are drawn" {
+  value = each(F64.max_value(), 1e-300)
+  series = [one("a", [value, value / 3.0]), one("b", [value, 0.0])]
+  expect_rules(series, canvas, lay_out(series, canvas))
+}
+
+test "series that can't be drawn are refused with a reason" {
+  good = one("good", [1.0, 2.0])
+  expect lay_out([], canvas) fails :no_series
+  expect lay_out([one("short", [1.0])], canvas) fails :too_few_samples
+  expect lay_out([good, one("long", [1.0, 2.0, 3.0])], canvas) fails :different_length(1)
+  expect lay_out([one("dust", [1e-320, 0.0])], canvas) fails :out_of_scale
+
+  bad = each(-1.0, F64.nan(), F64.infinity())
+  expect lay_out([good, good, one("bad", [0.0, bad])], canvas) fails :bad_value(2, 1)
+}
+
+test "a canvas has to have an area" {
+  series = [one("good", [1.0, 2.0])]
+  bad = each(0.0, -1.0, F64.nan(), F64.infinity())
+  expect lay_out(series, Extent { width: bad, height: 1.0 }) fails :bad_canvas
+  expect lay_out(series, Extent { width: 1.0, height: bad }) fails :bad_canvas
+}
+
+expect "{Problem.bad_value(2, 7)}" == "sample 7 of series 2 is negative or not finite"
