@@ -3,6 +3,7 @@
 pub module
 
 import ./stages/geometry
+import ./stages/order
 import ./stages/projection { Projection, is_usable_length }
 import ./stages/stack
 import ./stages/units
@@ -57,7 +58,7 @@ pub fn lay_out(series: [Series], canvas: Extent) -> Layout fails Problem {
   steps = series[0].values.size - 1
   rows = series.map(one => one.values)
   exponent = units.exponent_for(rows, steps + 1)
-  layers = units.to_layers(rows, exponent)
+  layers = order.calm_inside(units.to_layers(rows, exponent), steps)
 
   edges = stack.edges_of(layers, steps)
   view = Projection.fitting(edges, canvas.height)
