@@ -58,7 +58,7 @@ pub fn lay_out(series: [Series], canvas: Extent) -> Layout fails Problem {
   steps = series[0].values.size - 1
   rows = series.map(one => one.values)
   exponent = units.exponent_for(rows, steps + 1)
-  layers = order.calm_inside(units.to_layers(rows, exponent), steps)
+  layers = order.arrange(units.to_layers(rows, exponent), steps)
 
   edges = stack.edges_of(layers, steps)
   view = Projection.fitting(edges, canvas.height)

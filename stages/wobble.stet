@@ -48,6 +48,23 @@ pub fn Motion.wobble(self) -> i128 {
   @squares + i128(4 * shift) * (@slopes + shift * @weight)
 }
 
+// The motion after two neighbors trade places, which changes no other layer's slope. push is how
+// far the layers above them grow over the step.
+pub fn Motion.after_swap(self, upper: Layer, lower: Layer, step: Int, push: Int) -> Motion {
+  claim result.weight == @weight
+  claim result.slopes == @slopes + 2 * twist_of(upper, lower, step)
+  claim result.squares
+    == @squares + 4 * twist_of(upper, lower, step) * (2 * push + push_of([upper, lower], step))
+
+  twist = upper.weight(step) * lower.growth(step) - lower.weight(step) * upper.growth(step)
+  pair_slope = 2 * push + upper.growth(step) + lower.growth(step)
+  Motion {
+    weight: @weight,
+    slopes: @slopes + 2 * twist,
+    squares: @squares + i128(twist) * (4 * pair_slope),
+  }
+}
+
 pub fn measure(layers: [Layer], steps: Size) -> i128 {
   claim result == wobble_of(layers, steps)
 
@@ -66,15 +83,25 @@ pub fn measure(layers: [Layer], steps: Size) -> i128 {
 
 // The wobble of the first steps of a stack whose baseline takes the best shift at each.
 pub spec fn wobble_of(layers: [Layer], steps: Int) -> Int {
+  claim result >= 0
+
   if steps <= 0 { return 0 }
   wobble_of(layers, steps - 1) + step_wobble(layers, steps - 1, best_shift_of(layers, steps - 1))
 }
 
 pub spec fn step_wobble(layers: [Layer], step: Int, shift: Int) -> Int {
+  claim result >= 0
+
   last = layers.last() else return 0
   before = layers[..layers.size - 1]
   slope = (shift + push_of(before, step)) + (shift + push_of(layers, step))
-  step_wobble(before, step, shift) + (last.at(step) + last.at(step + 1)) * slope * slope
+  step_wobble(before, step, shift) + weighted_square(last.at(step) + last.at(step + 1), slope)
+}
+
+spec fn weighted_square(weight: Int, slope: Int) -> Int {
+  claim if weight >= 0 { result >= 0 }
+
+  weight * slope * slope
 }
 
 // How far these layers push the edge that comes after them.
@@ -145,4 +172,59 @@ proof fn nearest_is_lowest(weight: Int, slopes: Int, other: Int) {
   spec lean = slopes + 2 * best * weight
   prove -weight <= lean <= weight
   prove gap * (lean + gap * weight) >= 0 by { cases gap >= 0 }
+}
+
+pub spec fn twist_of(upper: Layer, lower: Layer, step: Int) -> Int {
+  2 * (upper.at(step) * lower.at(step + 1) - upper.at(step + 1) * lower.at(step))
+}
+
+// What swapping layers k and k + 1 does to a step's sums. This is why `after_swap` is right.
+pub proof fn swap_effect(layers: [Layer], k: Int, step: Int) {
+  require 0 <= k < layers.size - 1
+
+  spec after = layers.swapped(k, k + 1)
+  spec twist = twist_of(layers[k], layers[k + 1], step)
+  spec pair_slope = 2 * push_of(layers[..k], step) + push_of([layers[k], layers[k + 1]], step)
+
+  claim push_of(after, step) == push_of(layers, step)
+  claim weight_of(after, step) == weight_of(layers, step)
+  claim slopes_of(after, step) == slopes_of(layers, step) + 2 * twist
+  claim step_wobble(after, step, 0) == step_wobble(layers, step, 0) + 4 * twist * pair_slope
+
+  spec before = layers[..layers.size - 1]
+  if k + 2 < layers.size {
+    swap_effect(before, k, step)
+    prove after[..layers.size - 1] == before.swapped(k, k + 1)
+    prove before[..k] == layers[..k]
+  } else {
+    swap_last_two(layers[..k], layers[k], layers[k + 1], step)
+    prove layers == layers[..k] + [layers[k]] + [layers[k + 1]]
+    prove after == layers[..k] + [layers[k + 1]] + [layers[k]]
+  }
+}
+
+proof fn swap_last_two(above: [Layer], upper: Layer, lower: Layer, step: Int) {
+  spec before = above + [upper] + [lower]
+  spec after = above + [lower] + [upper]
+  spec twist = twist_of(upper, lower, step)
+  spec pair_slope = 2 * push_of(above, step) + push_of([upper, lower], step)
+
+  claim slopes_of(after, step) == slopes_of(before, step) + 2 * twist
+  claim step_wobble(after, step, 0) == step_wobble(before, step, 0) + 4 * twist * pair_slope
+
+  add_layer(above, upper, step)
+  add_layer(above, lower, step)
+  add_layer(above + [upper], lower, step)
+  add_layer(above + [lower], upper, step)
+}
+
+proof fn add_layer(above: [Layer], layer: Layer, step: Int) {
+  spec weight = layer.at(step) + layer.at(step + 1)
+  spec growth = layer.at(step + 1) - layer.at(step)
+  spec slope = 2 * push_of(above, step) + growth
+
+  claim push_of(above + [layer], step) == push_of(above, step) + growth
+  claim slopes_of(above + [layer], step) == slopes_of(above, step) + weight * slope
+  claim step_wobble(above + [layer], step, 0)
+    == step_wobble(above, step, 0) + weight * slope * slope
 }
