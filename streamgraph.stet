@@ -2,7 +2,9 @@
 
 pub module
 
+import ./stages/folding
 import ./stages/geometry
+import ./stages/layers { holders }
 import ./stages/order
 import ./stages/projection { Projection, is_usable_length }
 import ./stages/stack
@@ -17,6 +19,15 @@ pub data Series {
   values: List<F64>,  // One for each sample. The samples are evenly spaced in time.
 }
 
+// A series is thin or thick by its peak, which is its highest value.
+pub data Options {
+  // A series is folded if its peak is under this share, from 0 to 1, of the highest series' peak.
+  thin_share: F64 = 0.02,
+  // More of the thinnest are folded if that's needed to keep to this, counting the shared band.
+  max_bands: Int? = none,
+  shared_name: Text = "Other",
+}
+
 pub data Layout {
   bands: List<Band>,  // From the top of the canvas to the bottom.
   scale: F64,         // A band's thickness is its value times this.
@@ -28,6 +39,9 @@ pub data Band {
   outline: Outline,
 }
 
+// Whether this is the band that the thinnest series were folded into.
+pub fn Band.is_shared(self) -> Bool { @series.size > 1 }
+
 // Why there's no layout. Series and samples are given by their positions, from 0.
 pub type Problem =
   | no_series
@@ -35,6 +49,8 @@ pub type Problem =
   | different_length(Int)
   | bad_value(Int, Int)
   | bad_canvas
+  | bad_thin_share
+  | bad_max_bands
   | out_of_scale
 
 Problem is Shown {
@@ -45,32 +61,63 @@ Problem is Shown {
       :different_length(series) => "series {series} has a different number of samples from series 0"
       :bad_value(series, sample) => "sample {sample} of series {series} is negative or not finite"
       :bad_canvas => "the canvas's width and height have to be positive and finite"
+      :bad_thin_share => "thin_share has to be from 0 to 1"
+      :bad_max_bands => "max_bands has to be at least 1"
       :out_of_scale => "the values are too large or too small for any scale to fit the canvas"
     }
   }
 }
 
 // Stacks the series so that they fill the canvas.
-pub fn lay_out(series: [Series], canvas: Extent) -> Layout fails Problem {
+pub fn lay_out(series: [Series], canvas: Extent, options: Options = Options {}) -> Layout
+    fails Problem {
+  // Every series is in exactly one band, and the bands hold nothing else.
+  claim if succeeds {
+    every at: Int {
+      result.bands.sum(band => band.series.count_of(at)) == Int(0 <= at < series.size)
+    }
+  }
+
+  // Neighbors meet exactly.
+  claim if succeeds {
+    every k in 1..result.bands.size {
+      identical(result.bands[k - 1].outline.bottom, result.bands[k].outline.top)
+    }
+  }
+
   check_series(series)
   if not (is_usable_length(canvas.width) and is_usable_length(canvas.height)) { fail :bad_canvas }
+  check_options(options)
 
-  steps = series[0].values.size - 1
+  samples = series[0].values.size
   rows = series.map(one => one.values)
-  exponent = units.exponent_for(rows, steps + 1)
-  layers = order.arrange(units.to_layers(rows, exponent), steps)
+  exponent = units.exponent_for(rows, samples)
+  singles = units.to_layers(rows, exponent)
+  given = folding.fold(singles, samples, options.thin_share, options.max_bands else series.size)
+  ordered = order.arrange(given, samples - 1)
 
-  edges = stack.edges_of(layers, steps)
+  edges = stack.edges_of(ordered, samples - 1)
   view = Projection.fitting(edges, canvas.height)
   scale = view.scale(exponent) else fail :out_of_scale
   outlines = view.outlines(edges, canvas.width)
-  bands = List.filled_by(layers.size, k => Band {
-    name: series[layers[k].series[0]].name,
-    series: layers[k].series,
-    outline: outlines[k],
-  })
+
+  var bands = List<Band>()
+  for k, layer in ordered {
+    invariant bands.size == k and every j in 0..k { identical(bands[j].outline, outlines[j]) }
+    invariant every at: Int {
+      bands.sum(band => band.series.count_of(at)) == holders(ordered[..k], at)
+    }
+
+    name = if layer.series is [only] { series[only].name } else { options.shared_name }
+    bands.push(Band { name, series: layer.series, outline: outlines[k] })
+  }
 
   Layout { bands, scale }
+}
+
+fn check_options(options: Options) fails Problem {
+  if not (0.0 <= options.thin_share <= 1.0) { fail :bad_thin_share }
+  if options.max_bands is some(limit) and limit < 1 { fail :bad_max_bands }
 }
 
 fn check_series(series: [Series]) fails Problem {

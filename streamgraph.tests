@@ -71,6 +71,24 @@ test "series that can't be drawn are refused with a reason" {
   expect lay_out([good, good, one("bad", [0.0, bad])], canvas) fails :bad_value(2, 1)
 }
 
+test "thin series share a band that's as thick as they are together" {
+  series = [one("gnat", [1.0, 0.0]), one("whale", [97.0, 97.0]), one("flea", [1.0, 1.0])]
+  layout = lay_out(series, canvas, Options { shared_name: "Bugs" })
+  expect_rules(series, canvas, layout)
+  expect layout.bands.map(band => (band.name, band.series, band.is_shared())).sorted()
+    == [("Bugs", [0, 2], true), ("whale", [1], false)]
+
+  expect lay_out(series, canvas, Options { thin_share: 0.0 }).bands.size == 3
+  expect lay_out(series, canvas, Options { max_bands: 1 }).bands.map(band => band.name) == ["Other"]
+}
+
+test "options that are out of range are refused" {
+  series = [one("good", [1.0, 2.0])]
+  thin_share = each(-0.1, 1.1, F64.nan())
+  expect lay_out(series, canvas, Options { thin_share }) fails :bad_thin_share
+  expect lay_out(series, canvas, Options { max_bands: each(0, -1) }) fails :bad_max_bands
+}
+
 test "a canvas has to have an area" {
   series = [one("good", [1.0, 2.0])]
   bad = each(0.0, -1.0, F64.nan(), F64.infinity())

@@ -19,3 +19,8 @@ pub spec fn Layer.at(self, sample: Int) -> Int {
 
   if 0 <= sample < @thickness.size { @thickness[sample] } else { 0 }
 }
+
+// How many times a series appears in these layers.
+pub spec fn holders(layers: [Layer], series: Int) -> Int {
+  layers.sum(layer => layer.series.count_of(series))
+}

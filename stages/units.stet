@@ -26,6 +26,8 @@ pub fn exponent_for(rows: [List<F64>], samples: Size) -> Int {
 
 // Makes a layer for each row. The values have to be finite, and not negative.
 pub fn to_layers(rows: [List<F64>], exponent: Int) -> List<Layer> {
+  claim result.size == rows.size and every at, layer in result { layer.series == [at] }
+
   List.filled_by(rows.size, at => Layer {
     series: [at],
     thickness: rows[at].map(value => to_units(value, exponent)),

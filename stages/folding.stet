@@ -1,0 +1,69 @@
+// Folds the thinnest series into one layer.
+
+import ./layers { Layer, holders }
+
+// Takes a layer for each series. Returns those that aren't folded, in the same order, and then the
+// shared one, if there is one.
+pub fn fold(layers: [Layer], samples: Size, thin_share: F64, max_bands: Int) -> List<Layer> {
+  proved require every at, layer in layers { layer.series == [at] }
+  claim every series: Int { holders(result, series) == Int(0 <= series < layers.size) }
+  claim every layer in result { is_sum_of_series(layer, layers, samples) }
+
+  is_folded = choose(layers.map(layer => peak(layer)), thin_share, max_bands)
+  var kept = List<Layer>(), shared = Layer { series: [], thickness: List.filled(samples, Size(0)) }
+  for at, layer in layers {
+    invariant every series: Int {
+      holders(kept, series) + shared.series.count_of(series) == Int(0 <= series < at)
+    }
+
+    invariant every each in kept { is_sum_of_series(each, layers, samples) }
+    invariant is_sum_of_series(shared, layers, samples)
+
+    if is_folded[at] { absorb(edit shared, layer, samples) } else { kept.push(layer) }
+  }
+
+  if not shared.series.is_empty() { kept.push(shared) }
+  kept
+}
+
+// A series is judged by its peak, so one that's thick only for a moment keeps its own band.
+fn peak(layer: Layer) -> Size {
+  layer.thickness.max() else panic("there's at least one sample")
+}
+
+// Says for each series whether it's folded.
+fn choose(peaks: [Size], thin_share: F64, max_bands: Int) -> List<Bool> {
+  highest = peaks.max() else panic("there's at least one series")
+  thin = peaks.count(units => F64(units) < thin_share * F64(highest))
+
+  // The shared band takes up one of the places.
+  extra = if peaks.size > max_bands { peaks.size - max_bands + 1 } else { 0 }
+  count = max(thin, extra)
+
+  // Folding a lone series would save no room, and lose its name.
+  var is_folded = List.filled(peaks.size, false)
+  if count < 2 { return is_folded }
+
+  thinnest_first = List.filled_by(peaks.size, at => at).sorted_by(at => (peaks[at], -at))
+  for at in thinnest_first[..count] { is_folded[at] = true }
+  is_folded
+}
+
+fn absorb(edit shared: Layer, layer: Layer, samples: Size) {
+  claim shared.series == old shared.series + layer.series
+  claim every at in 0..samples { shared.at(at) == (old shared).at(at) + layer.at(at) }
+
+  shared.series.extend(layer.series)
+  shared.thickness = List.filled_by(samples, at => Size(shared.thickness[at] + layer.thickness[at]))
+}
+
+// At every sample, the layer is as thick as its series are together.
+spec fn is_sum_of_series(layer: Layer, singles: [Layer], samples: Int) -> Bool {
+  every sample in 0..samples {
+    layer.at(sample) == layer.series.sum(at => thickness_of(singles, at, sample))
+  }
+}
+
+spec fn thickness_of(singles: [Layer], series: Int, sample: Int) -> Int {
+  if 0 <= series < singles.size { singles[series].at(sample) } else { 0 }
+}
