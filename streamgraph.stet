@@ -9,6 +9,7 @@ import ./stages/order
 import ./stages/projection { Projection, is_usable_length }
 import ./stages/stack
 import ./stages/units
+import ./stages/wobble { typical_movement }
 
 pub type Extent = geometry.Extent
 pub type Outline = geometry.Outline
@@ -31,6 +32,10 @@ pub data Options {
 pub data Layout {
   bands: List<Band>,  // From the top of the canvas to the bottom.
   scale: F64,         // A band's thickness is its value times this.
+  // How far the middle of a band typically moves from one sample to the next, as a share of the
+  // stream's greatest thickness. Thick bands count for more.
+  wobble: F64,
+  wobble_as_given: F64,  // What it would be in the order given, with any shared band last.
 }
 
 pub data Band {
@@ -112,7 +117,12 @@ pub fn lay_out(series: [Series], canvas: Extent, options: Options = Options {}) 
     bands.push(Band { name, series: layer.series, outline: outlines[k] })
   }
 
-  Layout { bands, scale }
+  Layout {
+    bands,
+    scale,
+    wobble: typical_movement(ordered, samples - 1),
+    wobble_as_given: typical_movement(given, samples - 1),
+  }
 }
 
 fn check_options(options: Options) fails Problem {

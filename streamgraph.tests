@@ -5,6 +5,8 @@ fn one(name: Str, values: [F64]) -> Series { Series { name, values } }
 // Checks the rules that every layout has to keep, from the outside.
 fn expect_rules(series: [Series], size: Extent, layout: Layout) {
   expect layout.bands.flat_map(band => band.series).sorted() == List.filled_by(series.size, k => k)
+  expect layout.wobble <= layout.wobble_as_given
+  expect (layout.wobble - wobble_on_canvas(layout, size)).abs() <= 1e-8
 
   for k, band in layout.bands {
     Outline { xs, top, bottom } = band.outline
@@ -21,6 +23,37 @@ fn expect_rules(series: [Series], size: Extent, layout: Layout) {
       expect (drawn - wanted).abs() <= 1e-9 * F64(band.series.size)
     }
   }
+}
+
+// Measures the wobble again, from nothing but the outlines.
+fn wobble_on_canvas(layout: Layout, size: Extent) -> F64 {
+  var squares = 0.0, weights = 0.0, tallest = 0.0
+  for band in layout.bands {
+    top = band.outline.top.map(y => y / size.height)
+    bottom = band.outline.bottom.map(y => y / size.height)
+    for at in 0..top.size {
+      tallest = max(tallest, bottom[at] - layout.bands[0].outline.top[at] / size.height)
+      if at == 0 { continue }
+
+      weight = (bottom[at - 1] - top[at - 1]) + (bottom[at] - top[at])
+      movement = ((top[at] + bottom[at]) - (top[at - 1] + bottom[at - 1])) / 2.0
+      squares += weight * movement * movement
+      weights += weight
+    }
+  }
+
+  if weights == 0.0 { 0.0 } else { (squares / weights).sqrt() / tallest }
+}
+
+test "a restless series is moved out from between steady ones" {
+  series = [one("a", [4.0, 4.0, 4.0]), one("restless", [0.0, 2.0, 0.0]), one("b", [4.0, 4.0, 4.0])]
+  layout = lay_out(series, canvas)
+  expect_rules(series, canvas, layout)
+  expect layout.bands[1].name != "restless"
+
+  // As given, the steady bands have 8/9 of the weight, and each moves by a tenth of the total.
+  expect layout.wobble_as_given.is_near(0.1 * (8.0 / 9.0).sqrt(), 1e-9)
+  expect layout.wobble.is_near(layout.wobble_as_given / 3.0, 1e-9)
 }
 
 test "a lone series swells evenly about the middle of the canvas" {

@@ -5,6 +5,7 @@ import ./layers { Layer, holders }
 // Takes a layer for each series. Returns those that aren't folded, in the same order, and then the
 // shared one, if there is one.
 pub fn fold(layers: [Layer], samples: Size, thin_share: F64, max_bands: Int) -> List<Layer> {
+  require not layers.is_empty()
   proved require every at, layer in layers { layer.series == [at] }
   claim every series: Int { holders(result, series) == Int(0 <= series < layers.size) }
   claim every layer in result { is_sum_of_series(layer, layers, samples) }
