@@ -11,6 +11,8 @@ import ./stages/stack
 import ./stages/units
 import ./stages/wobble { typical_movement }
 
+pub type Rect = geometry.Rect
+
 pub type Extent = geometry.Extent
 pub type Outline = geometry.Outline
 pub type Point = geometry.Point
