@@ -4,6 +4,7 @@ pub module
 
 import ./stages/folding
 import ./stages/geometry
+import ./stages/labels
 import ./stages/layers { holders }
 import ./stages/order
 import ./stages/projection { Projection, is_usable_length }
@@ -11,15 +12,16 @@ import ./stages/stack
 import ./stages/units
 import ./stages/wobble { typical_movement }
 
-pub type Rect = geometry.Rect
-
 pub type Extent = geometry.Extent
 pub type Outline = geometry.Outline
 pub type Point = geometry.Point
+pub type Rect = geometry.Rect
 
 pub data Series {
   name: Text,
   values: List<F64>,  // One for each sample. The samples are evenly spaced in time.
+  // The room that its name needs, with any margin. With none, it gets no label.
+  label: Extent? = none,
 }
 
 // A series is thin or thick by its peak, which is its highest value.
@@ -29,6 +31,7 @@ pub data Options {
   // More of the thinnest are folded if that's needed to keep to this, counting the shared band.
   max_bands: Int? = none,
   shared_name: Text = "Other",
+  shared_label: Extent? = none,
 }
 
 pub data Layout {
@@ -44,6 +47,7 @@ pub data Band {
   name: Text,
   series: List<Int>,  // The positions, in the list that was given, of the series that it shows.
   outline: Outline,
+  label: Rect?,  // None if the band has no room for it, or no size was given.
 }
 
 // Whether this is the band that the thinnest series were folded into.
@@ -55,6 +59,8 @@ pub type Problem =
   | too_few_samples
   | different_length(Int)
   | bad_value(Int, Int)
+  | bad_label(Int)
+  | bad_shared_label
   | bad_canvas
   | bad_thin_share
   | bad_max_bands
@@ -67,6 +73,8 @@ Problem is Shown {
       :too_few_samples => "a series needs at least two samples"
       :different_length(series) => "series {series} has a different number of samples from series 0"
       :bad_value(series, sample) => "sample {sample} of series {series} is negative or not finite"
+      :bad_label(series) => "the size of series {series}'s label is negative or not finite"
+      :bad_shared_label => "the size of the shared band's label is negative or not finite"
       :bad_canvas => "the canvas's width and height have to be positive and finite"
       :bad_thin_share => "thin_share has to be from 0 to 1"
       :bad_max_bands => "max_bands has to be at least 1"
@@ -92,6 +100,11 @@ pub fn lay_out(series: [Series], canvas: Extent, options: Options = Options {}) 
     }
   }
 
+  // A label never leaves its band.
+  claim if succeeds {
+    every band in result.bands { has_label_inside(band) }
+  }
+
   check_series(series)
   if not (is_usable_length(canvas.width) and is_usable_length(canvas.height)) { fail :bad_canvas }
   check_options(options)
@@ -115,8 +128,9 @@ pub fn lay_out(series: [Series], canvas: Extent, options: Options = Options {}) 
       bands.sum(band => band.series.count_of(at)) == holders(ordered[..k], at)
     }
 
-    name = if layer.series is [only] { series[only].name } else { options.shared_name }
-    bands.push(Band { name, series: layer.series, outline: outlines[k] })
+    invariant every band in bands { has_label_inside(band) }
+
+    bands.push(band_for(layer.series, outlines[k], series, options))
   }
 
   Layout {
@@ -127,7 +141,25 @@ pub fn lay_out(series: [Series], canvas: Extent, options: Options = Options {}) 
   }
 }
 
+fn band_for(members: [Int], outline: Outline, series: [Series], options: Options) -> Band {
+  claim result.series == members and identical(result.outline, outline)
+  claim has_label_inside(result)
+
+  (name, size) = match members {
+    [only] => (series[only].name, series[only].label)
+    else => (options.shared_name, options.shared_label)
+  }
+
+  label = if size is some(needed) { labels.place(outline, needed) } else { none }
+  Band { name, series: members, outline, label }
+}
+
+spec fn has_label_inside(band: Band) -> Bool {
+  if band.label is some(box) { band.outline.clears_samples(box) } else { true }
+}
+
 fn check_options(options: Options) fails Problem {
+  if not is_label_size(options.shared_label) { fail :bad_shared_label }
   if not (0.0 <= options.thin_share <= 1.0) { fail :bad_thin_share }
   if options.max_bands is some(limit) and limit < 1 { fail :bad_max_bands }
 }
@@ -140,7 +172,14 @@ fn check_series(series: [Series]) fails Problem {
     if one.values.find_where(value => not is_amount(value)) is some(sample) {
       fail :bad_value(at, sample)
     }
+
+    if not is_label_size(one.label) { fail :bad_label(at) }
   }
+}
+
+fn is_label_size(label: Extent?) -> Bool {
+  size = label else return true
+  is_amount(size.width) and is_amount(size.height)
 }
 
 fn is_amount(number: F64) -> Bool { 0.0 <= number <= F64.max_value() }

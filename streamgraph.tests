@@ -1,6 +1,8 @@
 const canvas = Extent { width: 300.0, height: 100.0 }
 
-fn one(name: Str, values: [F64]) -> Series { Series { name, values } }
+const small = Extent { width: 40.0, height: 8.0 }
+
+fn one(name: Str, values: [F64]) -> Series { Series { name, values, label: small } }
 
 // Checks the rules that every layout has to keep, from the outside.
 fn expect_rules(series: [Series], size: Extent, layout: Layout) {
@@ -13,6 +15,7 @@ fn expect_rules(series: [Series], size: Extent, layout: Layout) {
     expect xs.size == series[0].values.size and top.size == xs.size and bottom.size == xs.size
     expect xs[0] == 0.0 and xs[xs.size - 1] == size.width and xs.is_sorted()
     if k > 0 { expect top == layout.bands[k - 1].outline.bottom }
+    if band.label is some(box) { expect_inside(box, band.outline) }
 
     for sample in 0..xs.size {
       expect 0.0 <= top[sample] <= bottom[sample] <= size.height
@@ -21,6 +24,23 @@ fn expect_rules(series: [Series], size: Extent, layout: Layout) {
       wanted = band.series.sum(at => series[at].values[sample] * layout.scale / size.height)
       drawn = (bottom[sample] - top[sample]) / size.height
       expect (drawn - wanted).abs() <= 1e-9 * F64(band.series.size)
+    }
+  }
+}
+
+// Clips each straight piece of the outline to the box's width, and looks at both its ends.
+fn expect_inside(box: Rect, outline: Outline) {
+  Outline { xs, top, bottom } = outline
+  expect 0.0 <= box.x and box.x + box.width <= xs[xs.size - 1]
+  for at in 1..xs.size {
+    (from, to) = (max(xs[at - 1], box.x), min(xs[at], box.x + box.width))
+    if from > to { continue }
+
+    rounding = 1e-12 * max(bottom[at - 1], bottom[at])
+    for x in [from, to] {
+      t = (x - xs[at - 1]) / (xs[at] - xs[at - 1])
+      expect top[at - 1] * (1.0 - t) + top[at] * t - rounding <= box.y
+      expect box.y + box.height - rounding <= bottom[at - 1] * (1.0 - t) + bottom[at] * t
     }
   }
 }
@@ -113,6 +133,30 @@ test "thin series share a band that's as thick as they are together" {
 
   expect lay_out(series, canvas, Options { thin_share: 0.0 }).bands.size == 3
   expect lay_out(series, canvas, Options { max_bands: 1 }).bands.map(band => band.name) == ["Other"]
+}
+
+test "each band gets its own label, if it has a size and there's room" {
+  series = [
+    one("thick", [40.0, 40.0]),
+    one("narrow", [7.0, 7.0]),
+    Series { name: "unlabeled", values: [43.0, 43.0] },
+    one("gnat", [5.0, 5.0]),
+    one("flea", [5.0, 5.0]),
+  ]
+
+  options = Options { max_bands: 4, shared_label: Extent { width: 20.0, height: 9.0 } }
+  layout = lay_out(series, canvas, options)
+  expect_rules(series, canvas, layout)
+  labeled = layout.bands.filter_map(band => band.label.map(box => (band.name, box.x, box.height)))
+  expect labeled.sorted() == [("Other", 140.0, 9.0), ("thick", 130.0, 8.0)]
+}
+
+test "a label's size can't be negative, or not finite" {
+  bad = each(-1.0, F64.nan(), F64.infinity())
+  size = each(Extent { width: bad, height: 1.0 }, Extent { width: 1.0, height: bad })
+  good = one("good", [1.0, 2.0])
+  expect lay_out([good, Series { ..good, label: size }], canvas) fails :bad_label(1)
+  expect lay_out([good], canvas, Options { shared_label: size }) fails :bad_shared_label
 }
 
 test "options that are out of range are refused" {

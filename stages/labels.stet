@@ -1,0 +1,145 @@
+// Finds where a band has most room for its label.
+//
+// A window as wide as the label slides along the band. The room in it is the gap from the lowest
+// point of the top edge to the highest point of the bottom one. That changes along straight lines,
+// so the most room is at a place where it bends, and only those places are tried. The time taken is
+// in proportion to the number of samples, however wide the label is.
+
+import ./geometry { Extent, Outline, Rect, edge_at }
+
+// Returns the label's box, or none if the band has no room for it anywhere.
+pub fn place(outline: Outline, size: Extent) -> Rect? {
+  claim if result is some(box) {
+    outline.contains(box) and identical((box.width, box.height), (size.width, size.height))
+  }
+
+  gap = try widest_gap(outline, size.width)
+  y = gap.ceiling + (gap.room() - size.height) / 2.0
+  box = Rect { x: gap.left, y, width: size.width, height: size.height }
+  if outline.contains(box) { box } else { none }
+}
+
+// What's clear all across a window that starts at left. The room is negative if nothing is.
+data Gap { left: F64, ceiling: F64, floor: F64 }
+
+fn Gap.room(self) -> F64 { @floor - @ceiling }
+
+// Of gaps with the same room, the one nearer the middle of the canvas is better.
+fn Gap.is_better(self, other: Gap, middle: F64) -> Bool {
+  if @room() != other.room() { return @room() > other.room() }
+  (@left - middle).abs() < (other.left - middle).abs()
+}
+
+fn widest_gap(outline: Outline, width: F64) -> Gap? {
+  xs = outline.xs
+  last_left = try last_start(xs[xs.size - 1], width)
+  middle = last_left / 2.0
+
+  var window = Window { width }, from = 0.0
+  window.slide_to(outline, from)
+  var best = window.gap(outline, from)
+  loop {
+    to = min(window.next_stop(xs), last_left)
+    window.each_bend(outline, from, to, middle, left => {
+      gap = window.gap(outline, left)
+      if gap.is_better(best, middle) { best = gap }
+    })
+
+    if to >= last_left { return best }
+    from = to
+    window.slide_to(outline, from)
+  }
+}
+
+// The furthest right that a label can start, allowing for the rounding of start + width.
+fn last_start(end: F64, width: F64) -> F64? {
+  if width > end { return none }
+  start = end - width
+  if start + width > end { start.nextafter(0.0) } else { start }
+}
+
+type Window {
+  width: F64,
+  left_step: Int = 0,  // The steps that its two sides are in.
+  right_step: Int = 0,
+  tops: SlidingMax = SlidingMax {},  // The samples between its sides.
+  negated_bottoms: SlidingMax = SlidingMax {},
+}
+
+fn Window.slide_to(edit self, outline: Outline, left: F64) {
+  last_step = outline.xs.size - 2
+  while @right_step < last_step and outline.xs[@right_step + 1] - @width <= left {
+    @right_step += 1
+    @tops.add(@right_step, outline.top[@right_step])
+    @negated_bottoms.add(@right_step, -outline.bottom[@right_step])
+  }
+
+  while @left_step < last_step and outline.xs[@left_step + 1] <= left {
+    @left_step += 1
+    @tops.remove(@left_step)
+    @negated_bottoms.remove(@left_step)
+  }
+}
+
+// Where the window starts when one of its sides next reaches a sample.
+fn Window.next_stop(self, xs: [F64]) -> F64 {
+  min(xs[@left_step + 1], xs[@right_step + 1] - @width)
+}
+
+// Where an edge crosses the window's left and right sides.
+fn Window.sides(self, xs: [F64], edge: [F64], left: F64) -> (F64, F64) {
+  (edge_at(xs, edge, @left_step, left), edge_at(xs, edge, @right_step, left + @width))
+}
+
+fn Window.gap(self, outline: Outline, left: F64) -> Gap {
+  top = @sides(outline.xs, outline.top, left)
+  bottom = @sides(outline.xs, outline.bottom, left)
+  Gap {
+    left,
+    ceiling: max(max(top.0, top.1), @tops.max()),
+    floor: min(min(bottom.0, bottom.1), -@negated_bottoms.max()),
+  }
+}
+
+// Visits each place between two stops where the best gap could be. Each edge limits the gap at the
+// left side, at the right side or at a sample between them, and the room bends where one of those
+// three takes over from another.
+fn Window.each_bend(self, outline: Outline, from: F64, to: F64, middle: F64, visit: fn(F64)) {
+  visit(from)
+  visit(to)
+  if from < middle < to { visit(middle) }
+
+  for (edge, inner) in [
+    (outline.top[..], @tops.max()),
+    (outline.bottom[..], -@negated_bottoms.max()),
+  ] {
+    start = @sides(outline.xs, edge, from)
+    end = @sides(outline.xs, edge, to)
+    for (before, after) in [
+      (start.0 - start.1, end.0 - end.1),
+      (start.0 - inner, end.0 - inner),
+      (start.1 - inner, end.1 - inner),
+    ] {
+      if before < 0.0 < after or after < 0.0 < before {
+        visit(min(from + (to - from) * (before / (before - after)), to))
+      }
+    }
+  }
+}
+
+// The greatest of some samples that leave in the order they came. It keeps only those that could
+// still become the greatest, so their values fall from front to back.
+type SlidingMax { entries: Deque<(Int, F64)> = Deque() }
+
+fn SlidingMax.add(edit self, sample: Int, value: F64) {
+  while @entries.last() is some(entry) and entry.1 <= value { _ = @entries.pop_back() }
+  @entries.push_back((sample, value))
+}
+
+fn SlidingMax.remove(edit self, sample: Int) {
+  if @entries.first() is some(entry) and entry.0 == sample { _ = @entries.pop_front() }
+}
+
+fn SlidingMax.max(self) -> F64 {
+  if @entries.first() is some(entry) { entry.1 } else { -F64.infinity() }
+}
