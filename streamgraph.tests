@@ -1,3 +1,5 @@
+import random
+
 const canvas = Extent { width: 300.0, height: 100.0 }
 
 const small = Extent { width: 40.0, height: 8.0 }
@@ -105,6 +107,33 @@ test "any floats at all are refused, or else keep the rules" (rows: List<[F64; 3
   series = rows.map(row => one("any", row.map(value => value.abs())))
   layout = lay_out(series, size) catch _ { return }
   expect_rules(series, size, layout)
+}
+
+test "dozens of long series keep the rules" {
+  var rng = random.new(1), series = List<Series>()
+  for rank in 0..60 {
+    var level = 0.0, values = List<F64>()
+    for _ in 0..1000 {
+      level = max(0.0, level + rng.normal())
+      values.push(level * 0.92.powi(rank))
+    }
+
+    series.push(one("walk", values))
+  }
+
+  size = Extent { width: 1600.0, height: 900.0 }
+  layout = lay_out(series, size)
+  expect_rules(series, size, layout)
+  expect layout.bands.count(band => band.is_shared()) == 1
+  expect layout.bands.count(band => band.label is not none) >= 12
+  expect layout.wobble < 0.9 * layout.wobble_as_given
+}
+
+// These give the largest sums inside, since the total is a hair under a power of two.
+test "series may swing between nothing and the whole stream in one step" {
+  share = each(1.0, 1.0 / 3.0) * (1.0 - 1e-12)
+  series = List.filled_by(3, _ => one("swing", [each(0.0, share), each(0.0, share)]))
+  expect_rules(series, canvas, lay_out(series, canvas, Options { thin_share: 0.0 }))
 }
 
 test "huge and tiny values are drawn" {
