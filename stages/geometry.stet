@@ -8,6 +8,7 @@ pub data Rect { x: F64, y: F64, width: F64, height: F64 }
 
 // A band's two edges, with a position for each sample. They run straight from one to the next.
 pub data Outline { xs: List<F64>, top: List<F64>, bottom: List<F64> }
+  where xs.size >= 2 and top.size == xs.size and bottom.size == xs.size
 
 // The corners of the band as a closed shape: along the top from the left, and back along the
 // bottom.
@@ -47,11 +48,6 @@ pub fn edge_at(xs: [F64], edge: [F64], step: Int, x: F64) -> F64 {
 // At each sample that the box spans, it's between the two edges.
 pub spec fn Outline.clears_samples(self, box: Rect) -> Bool {
   every at, x in @xs {
-    if box.x <= x <= box.x + box.width {
-      at < @top.size
-        and @top[at] <= box.y
-        and at < @bottom.size
-        and box.y + box.height <= @bottom[at]
-    }
+    if box.x <= x <= box.x + box.width { @top[at] <= box.y and box.y + box.height <= @bottom[at] }
   }
 }
