@@ -8,6 +8,7 @@ pub fn arrange(layers: [Layer], steps: Size) -> List<Layer> {
   claim is_permutation(result, layers)
   claim wobble_of(result, steps) <= wobble_of(layers, steps)
   claim is_settled(result, steps)
+  claim terminates
 
   var stack = calm_inside(layers, steps)
   improve(edit stack, steps)
