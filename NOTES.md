@@ -15,3 +15,16 @@
 5. A label never leaves its band, and a band that has room for its label gets one.
 6. Nothing is drawn outside my canvas.
 7. Data that can't be drawn is refused with a reason, and never drawn wrongly.
+
+## Other rules that a user would notice
+- A lone thin series keeps its own band, since folding it would save nothing and lose its name.
+- Of series with equal peaks, the later ones are folded first.
+- The shared band is ordered like any other, so it may lie in the middle.
+- A band is calm if the sum of its squared changes is small, whatever its thickness.
+- A label that has equal room in several places goes in the one nearest the middle of the canvas.
+  One that would fit with nothing to spare may be left out, because of rounding.
+- The stream touches the top and the bottom of the canvas, though not always at the same sample.
+  The baseline isn't pulled back to the middle, so over hundreds of seasonal cycles it can drift,
+  which makes the stream thinner.
+- If every value is zero, the bands are lines across the middle of the canvas, and the scale is 1.
+- Values so far from the canvas's size that no float can hold the scale are refused.
