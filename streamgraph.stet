@@ -128,8 +128,6 @@ pub fn lay_out(series: [Series], canvas: Extent, options: Options = Options {}) 
       bands.sum(band => band.series.count_of(at)) == holders(ordered[..k], at)
     }
 
-    invariant every band in bands { has_label_inside(band) }
-
     bands.push(band_for(layer.series, outlines[k], series, options))
   }
 

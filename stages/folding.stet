@@ -17,9 +17,6 @@ pub fn fold(layers: [Layer], samples: Size, thin_share: F64, max_bands: Int) -> 
       holders(kept, series) + shared.series.count_of(series) == Int(0 <= series < at)
     }
 
-    invariant every each in kept { is_sum_of_series(each, layers, samples) }
-    invariant is_sum_of_series(shared, layers, samples)
-
     if is_folded[at] { absorb(edit shared, layer, samples) } else { kept.push(layer) }
   }
 

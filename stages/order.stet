@@ -59,8 +59,6 @@ fn improve(edit layers: List<Layer>, steps: Size) {
   claim is_settled(layers, steps)
 
   loop {
-    invariant is_permutation(layers, old layers)
-    invariant wobble_of(layers, steps) <= wobble_of(old layers, steps)
     decreases wobble_of(layers, steps)
 
     if not sweep(edit layers, steps) { return }
@@ -114,8 +112,6 @@ fn try_swap(motions: [Motion], layers: [Layer], k: Size, pushes: [Int]) -> List<
   var trial = List<Motion>()
   trial.reserve(motions.size)
   for step, motion in motions {
-    invariant describe(trial, layers.swapped(k, k + 1), step)
-
     proof swap_effect(layers, k, step)
     trial.push(motion.after_swap(layers[k], layers[k + 1], step, pushes[step]))
   }

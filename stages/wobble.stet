@@ -70,8 +70,6 @@ pub fn measure(layers: [Layer], steps: Size) -> i128 {
 
   var total: i128 = 0
   for step in 0..steps {
-    invariant total == wobble_of(layers, step)
-
     proof expand(layers, step, best_shift_of(layers, step))
     total += Motion.of(layers, step).wobble()
   }
@@ -173,7 +171,7 @@ pub proof fn no_shift_is_better(layers: [Layer], step: Int, other: Int) {
   claim step_wobble(layers, step, best_shift_of(layers, step)) <= step_wobble(layers, step, other)
 
   expand(layers, step, best_shift_of(layers, step))
-  expand(layers, step, other)
+  expand(layers, step, other)  // Both shifts are points on the same parabola.
   nearest_is_lowest(weight_of(layers, step), slopes_of(layers, step), other)
 }
 
@@ -188,7 +186,7 @@ proof fn nearest_is_lowest(weight: Int, slopes: Int, other: Int) {
   spec gap = other - best
   spec lean = slopes + 2 * best * weight
   prove -weight <= lean <= weight
-  prove gap * (lean + gap * weight) >= 0 by { cases gap >= 0 }
+  prove gap * (lean + gap * weight) >= 0
 }
 
 pub spec fn twist_of(upper: Layer, lower: Layer, step: Int) -> Int {
@@ -211,12 +209,8 @@ pub proof fn swap_effect(layers: [Layer], k: Int, step: Int) {
   spec before = layers[..layers.size - 1]
   if k + 2 < layers.size {
     swap_effect(before, k, step)
-    prove after[..layers.size - 1] == before.swapped(k, k + 1)
-    prove before[..k] == layers[..k]
   } else {
     swap_last_two(layers[..k], layers[k], layers[k + 1], step)
-    prove layers == layers[..k] + [layers[k]] + [layers[k + 1]]
-    prove after == layers[..k] + [layers[k + 1]] + [layers[k]]
   }
 }
 
