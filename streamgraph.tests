@@ -180,6 +180,30 @@ test "each band gets its own label, if it has a size and there's room" {
   expect labeled.sorted() == [("Other", 140.0, 9.0), ("thick", 130.0, 8.0)]
 }
 
+test "a label has its own series' size, and is left out if that's too large" (
+  sizes: [(u8, u8); 4],
+) {
+  // The bands are 10, 20, 30 and 40 high. No label is exactly as high as one of them.
+  wanted =
+    sizes.map(((across, down)) => Extent { width: 2.0 * F64(across), height: F64(down) + 0.5 })
+  series = List.filled_by(4, at => {
+    Series { name: "series {at}", values: List.filled(3, F64(at + 1)), label: wanted[at] }
+  })
+
+  for band in lay_out(series, canvas).bands {
+    at = band.series[0]
+    has_room = wanted[at].width <= 300.0 and wanted[at].height < 10.0 * F64(at + 1)
+    size = band.label.map(box => Extent { width: box.width, height: box.height })
+    expect band.name == "series {at}"
+    expect size == if has_room { wanted[at] } else { none }
+  }
+}
+
+test "the shared band has no label unless it's given a size" {
+  series = [one("a", [1.0, 1.0]), one("b", [1.0, 1.0])]
+  expect lay_out(series, canvas, Options { max_bands: 1 }).bands[0].label is none
+}
+
 test "a label's size can't be negative, or not finite" {
   bad = each(-1.0, F64.nan(), F64.infinity())
   size = each(Extent { width: bad, height: 1.0 }, Extent { width: 1.0, height: bad })

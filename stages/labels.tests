@@ -20,6 +20,13 @@ test "a label that only fits with neither side at a sample is still placed" {
   expect corner(diamond, 10.0, 10.0) == (5.0, 5.0)
 }
 
+test "of two places with equal room, a label takes the one nearer the middle" {
+  flat = List.filled(8, 0.0)
+  bulges = [1.0, 9.0, 1.0, 1.0, 1.0, 9.0, 1.0, 1.0]
+  expect corner(band(flat, bulges), 5.0, 7.0) == (47.5, 0.0)
+  expect corner(band(flat, bulges.reversed()), 5.0, 7.0) == (17.5, 0.0)
+}
+
 test "a thick band may be too steep for a label" {
   expect corner(band([0.0, 100.0], [20.0, 120.0]), 5.0, 1.0) is none
 }
