@@ -164,6 +164,74 @@ test "thin series share a band that's as thick as they are together" {
   expect lay_out(series, canvas, Options { max_bands: 1 }).bands.map(band => band.name) == ["Other"]
 }
 
+// The positions of the series that are in the shared band.
+fn folded(series: [Series], options: Options = Options {}) -> List<Int> {
+  lay_out(series, canvas, options).bands
+    .filter(band => band.is_shared())
+    .flat_map(band => band.series)
+}
+
+test "a series is thin by its peak, wherever that is, and not by its sum" {
+  var spike = List.filled(5, 0.0)
+  spike[each(0..5)] = 3.0
+  trickle = one("trickle", List.filled(5, 1.0))
+  series = [one("spike", spike), trickle, trickle, one("river", List.filled(5, 100.0))]
+  expect folded(series) == [1, 2]
+  expect folded(series, Options { thin_share: 0.0, max_bands: 3 }) == [1, 2]
+}
+
+test "by default, a series is folded if it's under 2% of the highest" {
+  series = [10_000.0, 200.0, 199.0, 0.0].map(value => one("steady", [value, value]))
+  expect folded(series) == [2, 3]
+}
+
+test "by default, there's no limit on bands" {
+  expect folded(List.filled(1000, one("same", [1.0, 1.0]))) == []
+}
+
+test "a band isn't the shared one just because it has that name" {
+  expect folded([one("Other", [1.0, 1.0])]) == []
+}
+
+// Folds one series at a time, as README.md describes it.
+fn folded_plainly(peaks: [F64], options: Options) -> List<Int> {
+  var kept = List<Int>(), shared = List<Int>()
+  for at, peak in peaks {
+    if peaks.any(other => peak < options.thin_share * other) {
+      shared.push(at)
+    } else {
+      kept.push(at)
+    }
+  }
+
+  while options.max_bands is some(limit) and kept.size + min(shared.size, 1) > limit {
+    var thinnest = 0
+    for place, at in kept {
+      if peaks[at] <= peaks[kept[thinnest]] { thinnest = place }
+    }
+
+    shared.push(kept.remove(thinnest))
+  }
+
+  if shared.size == 1 { [] } else { shared.sorted() }
+}
+
+// With so few values, peaks often tie, or fall exactly on the share.
+type Level = Int where 0 <= it <= 8
+type Limit = Int where 1 <= it <= 8
+
+test "the series that fold are those that a plain version folds" (
+  rows: [[Level; 3]; 7],
+  eighths: Level,
+  max_bands: Limit?,
+) {
+  series = rows.map(row => one("any", row.map(level => F64(level))))
+  peaks = rows.map(row => F64(max(row[0], max(row[1], row[2]))))
+  options = Options { thin_share: F64(eighths) / 8.0, max_bands }
+  expect folded(series, options) == folded_plainly(peaks, options)
+  expect_rules(series, canvas, lay_out(series, canvas, options))
+}
+
 test "each band gets its own label, if it has a size and there's room" {
   series = [
     one("thick", [40.0, 40.0]),
