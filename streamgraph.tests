@@ -78,6 +78,14 @@ test "a restless series is moved out from between steady ones" {
   expect layout.wobble.is_near(layout.wobble_as_given / 3.0, 1e-9)
 }
 
+test "calm bands stay in the middle when no order wobbles less" {
+  // Series that rise and fall in proportion wobble the same in any order.
+  series = [1.0, 2.0, 3.0, 4.0, 5.0].map(size => one("tide", [size, 3.0 * size, size]))
+  layout = lay_out(series, canvas)
+  expect layout.wobble == layout.wobble_as_given
+  expect layout.bands.flat_map(band => band.series) == [3, 1, 0, 2, 4]
+}
+
 test "a lone series swells evenly about the middle of the canvas" {
   layout = lay_out([one("rain", [2.0, 4.0, 0.0])], canvas)
   expect layout.scale == 25.0

@@ -7,6 +7,21 @@ test "calm layers go in the middle, and restless ones on the outside" {
   expect order_of(calm_inside(layers, 3)) == [0, 3, 1, 4, 2]
 }
 
+test "one large change is less calm than several small ones that add up to more" {
+  layers = plain.layers_of([[5, 9, 9, 9], [5, 7, 5, 7], [0, 9, 0, 9]])
+  expect order_of(calm_inside(layers, 3)) == [0, 1, 2]
+}
+
+test "no layer starts between two that are calmer" (rows: [plain.Row; 6]) {
+  squares = order_of(calm_inside(plain.layers_of(rows), 3)).map(at => {
+    [0, 1, 2].sum(step => (Int(rows[at][step + 1]) - rows[at][step]).pow(2))
+  })
+
+  for k, own in squares {
+    expect not (squares[..k].any(other => other < own) and squares[k..].any(other => other < own))
+  }
+}
+
 test "thin layers gather on one side until they balance a thick one" {
   layers = plain.layers_of([[50, 50, 50, 50], [1, 2, 1, 2], [1, 3, 1, 3], [1, 4, 1, 4]])
   expect order_of(calm_inside(layers, 3)) == [3, 2, 1, 0]
