@@ -21,6 +21,7 @@ fn expect_rules(series: [Series], size: Extent, layout: Layout) {
 
     for sample in 0..xs.size {
       expect 0.0 <= top[sample] <= bottom[sample] <= size.height
+      expect (xs[sample] / size.width).is_near(F64(sample) / F64(xs.size - 1), 1e-15)
 
       // Each series may be rounded by a billionth of the canvas.
       wanted = band.series.sum(at => series[at].values[sample] * layout.scale / size.height)
@@ -99,6 +100,7 @@ test "series that are all zero make a line across the middle" {
   layout = lay_out(series, canvas)
   expect_rules(series, canvas, layout)
   expect layout.bands.all(band => band.outline.top == [50.0, 50.0])
+  expect layout.scale == 1.0
 }
 
 test "ordinary series keep the rules, and fill the canvas" (first: [u8; 5], rest: List<[u8; 5]>) {
@@ -155,6 +157,7 @@ test "series that can't be drawn are refused with a reason" {
   expect lay_out([], canvas) fails :no_series
   expect lay_out([one("short", [1.0])], canvas) fails :too_few_samples
   expect lay_out([good, one("long", [1.0, 2.0, 3.0])], canvas) fails :different_length(1)
+  expect lay_out([one("long", [1.0, 2.0, 3.0]), good], canvas) fails :different_length(1)
   expect lay_out([one("dust", [1e-320, 0.0])], canvas) fails :out_of_scale
 
   bad = each(-1.0, F64.nan(), F64.infinity())
@@ -288,6 +291,12 @@ test "a label's size can't be negative, or not finite" {
   expect lay_out([good], canvas, Options { shared_label: size }) fails :bad_shared_label
 }
 
+test "a label may have no width or height" {
+  dot = Series { name: "dot", values: [1.0, 1.0], label: Extent { width: 0.0, height: 0.0 } }
+  expect lay_out([dot], canvas).bands[0].label
+    == Rect { x: 150.0, y: 50.0, width: 0.0, height: 0.0 }
+}
+
 test "options that are out of range are refused" {
   series = [one("good", [1.0, 2.0])]
   thin_share = each(-0.1, 1.1, F64.nan())
@@ -302,4 +311,27 @@ test "a canvas has to have an area" {
   expect lay_out(series, Extent { width: 1.0, height: bad }) fails :bad_canvas
 }
 
-expect "{Problem.bad_value(2, 7)}" == "sample 7 of series 2 is negative or not finite"
+test "the largest and smallest canvases are drawn on" {
+  length = each(F64.smallest_normal(), F64.max_value())
+  size = Extent { width: length, height: length }
+  label = Extent { width: length / 4.0, height: length / 4.0 }
+  series = [Series { name: "wedge", values: [length, length / 2.0, 0.0], label }]
+  layout = lay_out(series, size)
+  expect_rules(series, size, layout)
+  expect layout.bands[0].label is not none
+}
+
+fn reason(problem: Problem) -> Text { "{problem}" }
+
+test reason {
+  :no_series           => "there are no series to lay out"
+  :too_few_samples     => "a series needs at least two samples"
+  :different_length(3) => "series 3 has a different number of samples from series 0"
+  :bad_value(2, 7)     => "sample 7 of series 2 is negative or not finite"
+  :bad_label(4)        => "the size of series 4's label is negative or not finite"
+  :bad_shared_label    => "the size of the shared band's label is negative or not finite"
+  :bad_canvas          => "the canvas's width and height have to be positive and finite"
+  :bad_thin_share      => "thin_share has to be from 0 to 1"
+  :bad_max_bands       => "max_bands has to be at least 1"
+  :out_of_scale        => "the values are too large or too small for any scale to fit the canvas"
+}

@@ -29,3 +29,8 @@ test "a box can't stick out of either end" {
     height: 1.0,
   })
 }
+
+test "a box with a negative size isn't inside" {
+  expect not diamond.contains(Rect { x: 10.0, y: 10.0, width: -1.0, height: 1.0 })
+  expect not diamond.contains(Rect { x: 10.0, y: 10.0, width: 1.0, height: -1.0 })
+}
