@@ -100,6 +100,11 @@ pub fn lay_out(series: [Series], canvas: Extent, options: Options = Options {}) 
     }
   }
 
+  // Each band runs across the canvas, and stays on it.
+  claim if succeeds {
+    every band in result.bands { band.outline.is_on(canvas) }
+  }
+
   // A label never leaves its band.
   claim if succeeds {
     every band in result.bands { has_label_inside(band) }

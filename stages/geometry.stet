@@ -51,3 +51,19 @@ pub spec fn Outline.clears_samples(self, box: Rect) -> Bool {
     if box.x <= x <= box.x + box.width { @top[at] <= box.y and box.y + box.height <= @bottom[at] }
   }
 }
+
+// The band runs from the canvas's left side to its right, and its top is never below its bottom.
+pub spec fn Outline.is_on(self, canvas: Extent) -> Bool {
+  runs_across(@xs, canvas.width)
+    and every at in 0..@xs.size { 0.0 <= @top[at] <= @bottom[at] <= canvas.height }
+}
+
+pub spec fn runs_across(xs: [F64], width: F64) -> Bool {
+  xs.size >= 2
+    and xs[0] == 0.0
+    and xs[xs.size - 1] == width
+    and (every x in xs { 0.0 <= x <= width })
+    and every j in 0..xs.size {
+      every i in 0..j { xs[i] <= xs[j] }
+    }
+}

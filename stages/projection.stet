@@ -1,20 +1,26 @@
 // Stretches stacked edges to fill the canvas.
 
-import ./geometry { Outline }
+import ./geometry { Extent, Outline, runs_across }
+import ./stack { is_stacked }
 
 // Takes the positions from low to low + span, in the layers' unit, to those from 0 to height.
 pub data Projection { low: Int, span: Int, height: F64 }
 
 pub fn Projection.fitting(edges: [List<Int>], height: F64) -> Projection {
+  claim identical(result.height, height)
+  claim if is_stacked(edges) { result.covers(edges) }
+
   low = edges[0].min() else panic("there's at least one sample")
   high = edges[edges.size - 1].max() else panic("there's at least one sample")
   Projection { low, span: high - low, height }
 }
 
-// Dividing first keeps rounding from carrying a position past the canvas's edge.
 fn Projection.y(self, position: Int) -> F64 {
-  if @span == 0 { @height / 2.0 } else { @height * (F64(position - @low) / F64(@span)) }
+  if @span == 0 { @height / 2.0 } else { part_of(@height, position - @low, @span) }
 }
+
+// Dividing first keeps rounding from carrying a position past the canvas's edge.
+fn part_of(length: F64, part: Int, whole: Int) -> F64 { length * (F64(part) / F64(whole)) }
 
 // The canvas height for a value of 1, where a unit is 2^exponent. It's none if no float holds that
 // accurately. When every value is zero, any scale is right, and this gives 1.
@@ -30,11 +36,59 @@ pub fn is_usable_length(length: F64) -> Bool { F64.smallest_normal() <= length <
 
 // Returns the outline between each edge and the next.
 pub fn Projection.outlines(self, edges: [List<Int>], width: F64) -> List<Outline> {
+  proved require is_usable_length(width) and is_usable_length(@height)
+  proved require is_stacked(edges) and @covers(edges) and edges[0].size >= 2
   claim result.size == edges.size - 1
   claim every k in 1..result.size { identical(result[k - 1].bottom, result[k].top) }
+  claim every outline in result { outline.is_on(Extent { width, height: @height }) }
 
-  steps = edges[0].size - 1
-  xs = List.filled_by(steps + 1, sample => width * (F64(sample) / F64(steps)))
+  xs = evenly_spaced(edges[0].size - 1, width)
   lines = edges.map(edge => edge.map(position => @y(position)))
+  prove every k in 0..edges.size - 1 {
+    every sample in 0..xs.size { 0.0 <= lines[k][sample] <= lines[k + 1][sample] <= @height }
+  } by {
+    keeps_order(self, edges[k][sample], edges[k + 1][sample])
+  }
+
   List.filled_by(edges.size - 1, k => Outline { xs, top: lines[k], bottom: lines[k + 1] })
+}
+
+fn evenly_spaced(steps: Int, width: F64) -> List<F64> {
+  proved require steps >= 1 and is_usable_length(width)
+  claim result.size == steps + 1 and runs_across(result, width)
+
+  prove every j in 0..=steps {
+    every i in 0..=j {
+      0.0 <= part_of(width, i, steps) <= part_of(width, j, steps) <= width
+    }
+  } by {
+    parts_keep_order(width, i, j, steps)
+  }
+
+  proof parts_keep_order(width, 0, steps, steps)
+  List.filled_by(steps + 1, sample => part_of(width, sample, steps))
+}
+
+pub spec fn Projection.covers(self, edges: [List<Int>]) -> Bool {
+  every edge in edges {
+    every position in edge { @low <= position <= @low + @span }
+  }
+}
+
+proof fn keeps_order(view: Projection, upper: Int, lower: Int) {
+  require is_usable_length(view.height) and view.low <= upper <= lower <= view.low + view.span
+  claim 0.0 <= view.y(upper) <= view.y(lower) <= view.height
+
+  if view.span > 0 {
+    parts_keep_order(view.height, upper - view.low, lower - view.low, view.span)
+  }
+}
+
+proof fn parts_keep_order(length: F64, less: Int, more: Int, whole: Int) {
+  require is_usable_length(length) and 0 <= less <= more <= whole and whole > 0
+  claim 0.0 <= part_of(length, less, whole) <= part_of(length, more, whole) <= length
+  claim part_of(length, 0, whole) == 0.0 and part_of(length, whole, whole) == length
+
+  prove F64(whole) / F64(whole) == 1.0
+  prove F64(0) / F64(whole) == 0.0
 }

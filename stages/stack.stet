@@ -8,6 +8,7 @@ import ./wobble { Motion, best_shift_of }
 pub fn edges_of(layers: [Layer], steps: Size) -> List<List<Int>> {
   claim result.size == layers.size + 1
   claim every edge in result { edge.size == steps + 1 }
+  claim is_stacked(result)
   claim every step in 0..steps {
     result[0][step + 1] - result[0][step] == best_shift_of(layers, step)
   }
@@ -35,4 +36,15 @@ fn baseline(layers: [Layer], steps: Size) -> List<Int> {
   var line: List<Int> = [0]
   for step in 0..steps { line.push(line[step] + Motion.of(layers, step).best_shift()) }
   line
+}
+
+// The edges have the same samples, and none is ever above one that comes before it.
+pub spec fn is_stacked(edges: [List<Int>]) -> Bool {
+  edges.size >= 1
+    and (every edge in edges { edge.size == edges[0].size })
+    and every k in 0..edges.size {
+      every j in 0..k {
+        every sample in 0..edges[0].size { edges[j][sample] <= edges[k][sample] }
+      }
+    }
 }
