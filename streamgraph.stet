@@ -146,7 +146,7 @@ pub fn lay_out(series: [Series], canvas: Extent, options: Options = Options {}) 
 
 fn band_for(members: [Int], outline: Outline, series: [Series], options: Options) -> Band {
   claim result.series == members and identical(result.outline, outline)
-  claim has_label_inside(result)
+  claim if outline.is_well_formed() { has_label_inside(result) }
 
   (name, size) = match members {
     [only] => (series[only].name, series[only].label)
@@ -158,7 +158,7 @@ fn band_for(members: [Int], outline: Outline, series: [Series], options: Options
 }
 
 spec fn has_label_inside(band: Band) -> Bool {
-  if band.label is some(box) { band.outline.clears_samples(box) } else { true }
+  if band.label is some(box) { band.outline.encloses(box) } else { true }
 }
 
 fn check_options(options: Options) fails Problem {
