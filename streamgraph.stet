@@ -110,6 +110,11 @@ pub fn lay_out(series: [Series], canvas: Extent, options: Options = Options {}) 
     every band in result.bands { has_label_inside(band) }
   }
 
+  // A band has its own series' name and label size, or else the shared ones.
+  claim if succeeds {
+    every band in result.bands { is_named_for(band, series, options) }
+  }
+
   check_series(series)
   if not (is_usable_length(canvas.width) and is_usable_length(canvas.height)) { fail :bad_canvas }
   check_options(options)
@@ -147,6 +152,7 @@ pub fn lay_out(series: [Series], canvas: Extent, options: Options = Options {}) 
 fn band_for(members: [Int], outline: Outline, series: [Series], options: Options) -> Band {
   claim result.series == members and identical(result.outline, outline)
   claim if outline.is_well_formed() { has_label_inside(result) }
+  claim is_named_for(result, series, options)
 
   (name, size) = match members {
     [only] => (series[only].name, series[only].label)
@@ -159,6 +165,24 @@ fn band_for(members: [Int], outline: Outline, series: [Series], options: Options
 
 spec fn has_label_inside(band: Band) -> Bool {
   if band.label is some(box) { band.outline.encloses(box) } else { true }
+}
+
+spec fn is_named_for(band: Band, series: [Series], options: Options) -> Bool {
+  if band.series.size != 1 {
+    return is_named(band, options.shared_name, options.shared_label)
+  }
+
+  own = series.get(band.series[0]) else return false
+  is_named(band, own.name, own.label)
+}
+
+spec fn is_named(band: Band, name: Str, label: Extent?) -> Bool {
+  band.name == name
+    and if band.label is some(box) {
+      label is some(size) and identical((box.width, box.height), (size.width, size.height))
+    } else {
+      true
+    }
 }
 
 fn check_options(options: Options) fails Problem {
