@@ -6,11 +6,12 @@ import ./stages/folding
 import ./stages/geometry
 import ./stages/labels
 import ./stages/layers { holders }
+import ./stages/movement { Yardstick }
 import ./stages/order
 import ./stages/projection { Projection, is_usable_length }
 import ./stages/stack
 import ./stages/units
-import ./stages/wobble { typical_movement }
+import ./stages/wobble { measure }
 
 pub type Extent = geometry.Extent
 pub type Outline = geometry.Outline
@@ -100,6 +101,9 @@ pub fn lay_out(series: [Series], canvas: Extent, options: Options = Options {}) 
     }
   }
 
+  // Reordering never increases the wobble that's reported.
+  claim if succeeds { 0.0 <= result.wobble <= result.wobble_as_given }
+
   // Each band runs across the canvas, and stays on it.
   claim if succeeds {
     every band in result.bands { band.outline.is_on(canvas) }
@@ -141,11 +145,14 @@ pub fn lay_out(series: [Series], canvas: Extent, options: Options = Options {}) 
     bands.push(band_for(layer.series, outlines[k], series, options))
   }
 
+  yardstick = Yardstick.of(given, samples - 1)
+  (after, before) = (measure(ordered, samples - 1), measure(given, samples - 1))
+  proof movement.less_wobble_is_less_movement(yardstick, after, before)
   Layout {
     bands,
     scale,
-    wobble: typical_movement(ordered, samples - 1),
-    wobble_as_given: typical_movement(given, samples - 1),
+    wobble: yardstick.typical_movement(after),
+    wobble_as_given: yardstick.typical_movement(before),
   }
 }
 

@@ -77,23 +77,6 @@ pub fn measure(layers: [Layer], steps: Size) -> i128 {
   total
 }
 
-// The measure in terms that don't depend on the unit or the number of samples: the weighted root
-// mean square of how far a layer's middle moves in a step, as a share of the greatest total.
-// Everything but the measure itself is the same for any order.
-pub fn typical_movement(layers: [Layer], steps: Size) -> F64 {
-  var weight = 0, tallest = 0
-  for sample in 0..=steps {
-    total = layers.sum(layer => Int(layer.thickness[sample]))
-    weight += if 0 < sample < steps { 2 * total } else { total }
-    tallest = max(tallest, total)
-  }
-
-  if weight == 0 { return 0.0 }
-
-  // A slope is twice the movement of the middle.
-  (F64(measure(layers, steps)) / F64(weight)).sqrt() / F64(2 * tallest)
-}
-
 // What wobble means, for the claims.
 
 // The wobble of the first steps of a stack whose baseline takes the best shift at each.
