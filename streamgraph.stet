@@ -2,16 +2,18 @@
 
 pub module
 
+part rules
+
 import ./stages/folding
 import ./stages/geometry
 import ./stages/labels
-import ./stages/layers { holders }
+import ./stages/layers { Layer, holders }
 import ./stages/movement { Yardstick }
 import ./stages/order
 import ./stages/projection { Projection, is_usable_length }
 import ./stages/stack
 import ./stages/units
-import ./stages/wobble { measure }
+import ./stages/wobble { measure, wobble_of }
 
 pub type Extent = geometry.Extent
 pub type Outline = geometry.Outline
@@ -101,8 +103,12 @@ pub fn lay_out(series: [Series], canvas: Extent, options: Options = Options {}) 
     }
   }
 
-  // Reordering never increases the wobble that's reported.
+  // Reordering never increases the wobble: neither the one that's reported, nor that of the
+  // outlines.
   claim if succeeds { 0.0 <= result.wobble <= result.wobble_as_given }
+  claim if succeeds {
+    series.size > 0 and any working: Working { working.explains(result, series[0].values.size - 1) }
+  }
 
   // Each band runs across the canvas, and stays on it.
   claim if succeeds {
@@ -138,6 +144,7 @@ pub fn lay_out(series: [Series], canvas: Extent, options: Options = Options {}) 
   var bands = List<Band>()
   for k, layer in ordered {
     invariant bands.size == k and every j in 0..k { identical(bands[j].outline, outlines[j]) }
+    invariant every j in 0..k { bands[j].series == ordered[j].series }
     invariant every at: Int {
       bands.sum(band => band.series.count_of(at)) == holders(ordered[..k], at)
     }
@@ -148,12 +155,18 @@ pub fn lay_out(series: [Series], canvas: Extent, options: Options = Options {}) 
   yardstick = Yardstick.of(given, samples - 1)
   (after, before) = (measure(ordered, samples - 1), measure(given, samples - 1))
   proof movement.less_wobble_is_less_movement(yardstick, after, before)
-  Layout {
+  layout = Layout {
     bands,
     scale,
     wobble: yardstick.typical_movement(after),
     wobble_as_given: yardstick.typical_movement(before),
   }
+
+  spec working = Working { given, drawn: ordered, edges, view, yardstick }
+  prove working.is_drawn_as(layout.bands, samples - 1)
+  prove working.is_improvement(samples - 1)
+  prove working.explains(layout, samples - 1)
+  layout
 }
 
 fn band_for(members: [Int], outline: Outline, series: [Series], options: Options) -> Band {
@@ -168,28 +181,6 @@ fn band_for(members: [Int], outline: Outline, series: [Series], options: Options
 
   label = if size is some(needed) { labels.place(outline, needed) } else { none }
   Band { name, series: members, outline, label }
-}
-
-spec fn has_label_inside(band: Band) -> Bool {
-  if band.label is some(box) { band.outline.encloses(box) } else { true }
-}
-
-spec fn is_named_for(band: Band, series: [Series], options: Options) -> Bool {
-  if band.series.size != 1 {
-    return is_named(band, options.shared_name, options.shared_label)
-  }
-
-  own = series.get(band.series[0]) else return false
-  is_named(band, own.name, own.label)
-}
-
-spec fn is_named(band: Band, name: Str, label: Extent?) -> Bool {
-  band.name == name
-    and if band.label is some(box) {
-      label is some(size) and identical((box.width, box.height), (size.width, size.height))
-    } else {
-      true
-    }
 }
 
 fn check_options(options: Options) fails Problem {

@@ -9,6 +9,7 @@ pub fn fold(layers: [Layer], samples: Size, thin_share: F64, max_bands: Int) -> 
   proved require every at, layer in layers { layer.series == [at] }
   claim every series: Int { holders(result, series) == Int(0 <= series < layers.size) }
   claim every layer in result { is_sum_of_series(layer, layers, samples) }
+  claim is_in_given_order(result)
 
   is_folded = choose(layers.map(layer => peak(layer)), thin_share, max_bands)
   var kept = List<Layer>(), shared = Layer { series: [], thickness: List.filled(samples, Size(0)) }
@@ -16,6 +17,10 @@ pub fn fold(layers: [Layer], samples: Size, thin_share: F64, max_bands: Int) -> 
     invariant every series: Int {
       holders(kept, series) + shared.series.count_of(series) == Int(0 <= series < at)
     }
+
+    invariant is_in_given_order(kept)
+      and every one in kept { one.series.size == 1 and one.series[0] < at }
+    invariant shared.series.size == is_folded[..at].count_of(true)
 
     if is_folded[at] { absorb(edit shared, layer, samples) } else { kept.push(layer) }
   }
@@ -31,6 +36,8 @@ fn peak(layer: Layer) -> Size {
 
 // Says for each series whether it's folded.
 fn choose(peaks: [Size], thin_share: F64, max_bands: Int) -> List<Bool> {
+  claim result.size == peaks.size and result.count_of(true) != 1
+
   highest = peaks.max() else panic("there's at least one series")
   thin = peaks.count(units => F64(units) < thin_share * F64(highest))
 
@@ -43,7 +50,17 @@ fn choose(peaks: [Size], thin_share: F64, max_bands: Int) -> List<Bool> {
   if count < 2 { return is_folded }
 
   thinnest_first = List.filled_by(peaks.size, at => at).sorted_by(at => (peaks[at], -at))
-  for at in thinnest_first[..count] { is_folded[at] = true }
+  prove every j in 0..peaks.size {
+    every i in 0..j { thinnest_first[i] != thinnest_first[j] }
+  }
+
+  for rank, at in thinnest_first[..count] {
+    invariant is_folded.size == peaks.size and is_folded.count_of(true) == rank
+    invariant every later in rank..peaks.size { not is_folded[thinnest_first[later]] }
+
+    is_folded[at] = true
+  }
+
   is_folded
 }
 
@@ -53,6 +70,15 @@ fn absorb(edit shared: Layer, layer: Layer, samples: Size) {
 
   shared.series.extend(layer.series)
   shared.thickness = List.filled_by(samples, at => Size(shared.thickness[at] + layer.thickness[at]))
+}
+
+// The series that have layers of their own are in the caller's order, and a shared layer is last.
+pub spec fn is_in_given_order(layers: [Layer]) -> Bool {
+  every k in 1..layers.size {
+    layers[k - 1].series.size == 1
+      and (layers[k].series.size > 1
+        or (layers[k].series.size == 1 and layers[k - 1].series[0] < layers[k].series[0]))
+  }
 }
 
 // At every sample, the layer is as thick as its series are together.

@@ -16,6 +16,8 @@ pub fn Projection.fitting(edges: [List<Int>], height: F64) -> Projection {
 }
 
 fn Projection.y(self, position: Int) -> F64 {
+  claim if @low <= position <= @low + @span { identical(result, @y_for(position)) }
+
   if @span == 0 { @height / 2.0 } else { part_of(@height, position - @low, @span) }
 }
 
@@ -41,6 +43,7 @@ pub fn Projection.outlines(self, edges: [List<Int>], width: F64) -> List<Outline
   claim result.size == edges.size - 1
   claim every k in 1..result.size { identical(result[k - 1].bottom, result[k].top) }
   claim every outline in result { outline.is_on(Extent { width, height: @height }) }
+  claim every k, outline in result { @draws(outline, edges[k], edges[k + 1]) }
 
   xs = evenly_spaced(edges[0].size - 1, width)
   lines = edges.map(edge => edge.map(position => @y(position)))
@@ -67,6 +70,21 @@ fn evenly_spaced(steps: Int, width: F64) -> List<F64> {
 
   proof parts_keep_order(width, 0, steps, steps)
   List.filled_by(steps + 1, sample => part_of(width, sample, steps))
+}
+
+pub spec fn Projection.draws(self, outline: Outline, upper: [Int], lower: [Int]) -> Bool {
+  upper.size == outline.xs.size
+    and lower.size == outline.xs.size
+    and every sample in 0..outline.xs.size {
+      identical(outline.top[sample], @y_for(upper[sample]))
+        and identical(outline.bottom[sample], @y_for(lower[sample]))
+    }
+}
+
+// Where a position that the projection covers is on the canvas.
+pub spec fn Projection.y_for(self, position: Int) -> F64 {
+  if @span <= 0 { return @height / 2.0 }
+  @height * (F64(max(0, min(position - @low, @span))) / F64(@span))
 }
 
 pub spec fn Projection.covers(self, edges: [List<Int>]) -> Bool {
