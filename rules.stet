@@ -26,11 +26,19 @@ spec fn is_named(band: Band, name: Str, label: Extent?) -> Bool {
 
 // What a layout is drawn from, in whole units.
 spec data Working {
+  exponent: units.Exponent,
+  singles: List<Layer>,
   given: List<Layer>,
   drawn: List<Layer>,
   edges: List<List<Int>>,
   view: Projection,
   yardstick: Yardstick,
+}
+
+// Each layer is as thick as its series' values together, each of them to the nearest unit.
+spec fn Working.is_made_from(self, rows: [List<F64>], samples: Int) -> Bool {
+  units.is_rounding_of(@singles, rows, @exponent)
+    and every layer in @drawn { folding.is_sum_of_series(layer, @singles, samples) }
 }
 
 // The bands are the drawn layers, in their order, on the baseline that wobbles least.
@@ -57,6 +65,11 @@ spec fn Working.is_reported_in(self, layout: Layout, steps: Int) -> Bool {
     and identical(layout.wobble_as_given, @yardstick.movement_for(wobble_of(@given, steps)))
 }
 
-spec fn Working.explains(self, layout: Layout, steps: Int) -> Bool {
-  @is_drawn_as(layout.bands, steps) and @is_improvement(steps) and @is_reported_in(layout, steps)
+spec fn Working.explains(self, layout: Layout, series: [Series]) -> Bool {
+  first = series.first() else return false
+  steps = first.values.size - 1
+  @is_made_from(series.map(one => one.values), steps + 1)
+    and @is_drawn_as(layout.bands, steps)
+    and @is_improvement(steps)
+    and @is_reported_in(layout, steps)
 }

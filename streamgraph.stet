@@ -103,11 +103,13 @@ pub fn lay_out(series: [Series], canvas: Extent, options: Options = Options {}) 
     }
   }
 
-  // Reordering never increases the wobble: neither the one that's reported, nor that of the
-  // outlines.
+  // Reordering never increases the wobble that's reported.
   claim if succeeds { 0.0 <= result.wobble <= result.wobble_as_given }
+
+  // The outlines are the series' values in whole units, stacked and stretched by one projection.
+  // That stack wobbles no more than the given order, and those are the two wobbles reported.
   claim if succeeds {
-    series.size > 0 and any working: Working { working.explains(result, series[0].values.size - 1) }
+    any working: Working { working.explains(result, series) }
   }
 
   // Each band runs across the canvas, and stays on it.
@@ -162,10 +164,11 @@ pub fn lay_out(series: [Series], canvas: Extent, options: Options = Options {}) 
     wobble_as_given: yardstick.typical_movement(before),
   }
 
-  spec working = Working { given, drawn: ordered, edges, view, yardstick }
+  spec working = Working { exponent, singles, given, drawn: ordered, edges, view, yardstick }
   prove working.is_drawn_as(layout.bands, samples - 1)
   prove working.is_improvement(samples - 1)
-  prove working.explains(layout, samples - 1)
+  prove working.is_made_from(rows, samples)
+  prove working.explains(layout, series)
   layout
 }
 

@@ -82,7 +82,7 @@ pub spec fn is_in_given_order(layers: [Layer]) -> Bool {
 }
 
 // At every sample, the layer is as thick as its series are together.
-spec fn is_sum_of_series(layer: Layer, singles: [Layer], samples: Int) -> Bool {
+pub spec fn is_sum_of_series(layer: Layer, singles: [Layer], samples: Int) -> Bool {
   every sample in 0..samples {
     layer.at(sample) == layer.series.sum(at => thickness_of(singles, at, sample))
   }

@@ -6,8 +6,11 @@ import ./layers { Layer }
 // any screen, and keeps a step's sum of weight * slope inside an Int.
 const total_bits = 30
 
-// Returns e, where one unit is 2^e. A power of two leaves counts, halves and quarters exact.
-pub fn exponent_for(rows: [List<F64>], samples: Size) -> Int {
+// One unit is 2 to this power, which leaves counts, halves and quarters exact. It's the sum of two
+// floats' exponents, less total_bits.
+pub type Exponent = Int where -2300 <= it <= 2300
+
+pub fn exponent_for(rows: [List<F64>], samples: Size) -> Exponent {
   var highest = 0.0
   for row in rows {
     for value in row { highest = max(highest, value) }
@@ -25,8 +28,9 @@ pub fn exponent_for(rows: [List<F64>], samples: Size) -> Int {
 }
 
 // Makes a layer for each row. The values have to be finite, and not negative.
-pub fn to_layers(rows: [List<F64>], exponent: Int) -> List<Layer> {
+pub fn to_layers(rows: [List<F64>], exponent: Exponent) -> List<Layer> {
   claim result.size == rows.size and every at, layer in result { layer.series == [at] }
+  claim is_rounding_of(result, rows, exponent)
 
   List.filled_by(rows.size, at => Layer {
     series: [at],
@@ -34,7 +38,25 @@ pub fn to_layers(rows: [List<F64>], exponent: Int) -> List<Layer> {
   })
 }
 
-fn to_units(value: F64, exponent: Int) -> Size {
-  value.ldexp(-exponent).round().to_int(0, 1 << total_bits)
-    else panic("a value is at most the greatest total")
+fn to_units(value: F64, exponent: Exponent) -> Size {
+  claim is_nearest(result, value, exponent)
+
+  nearest(value.ldexp(-exponent))
+}
+
+fn nearest(units: F64) -> Size {
+  claim result <= 1 << total_bits and (F64(result) - units).abs() <= 0.5001
+
+  units.round().to_int(0, 1 << total_bits) else panic("a value is at most the greatest total")
+}
+
+// There's a layer for each row, which holds each of its values to the nearest unit.
+pub spec fn is_rounding_of(layers: [Layer], rows: [List<F64>], exponent: Exponent) -> Bool {
+  layers.size == rows.size and every at, row in rows {
+    every sample, value in row { is_nearest(layers[at].at(sample), value, exponent) }
+  }
+}
+
+spec fn is_nearest(units: Int, value: F64, exponent: Exponent) -> Bool {
+  0 <= units <= 1 << total_bits and (F64(units) - value.ldexp(-exponent)).abs() <= 0.5001
 }
