@@ -1,6 +1,9 @@
 // Turns the caller's numbers into whole units.
 
+part proofs/units
+
 import ./layers { Layer }
+import ./powers { two_to }
 
 // The greatest total at any sample comes to just under 2^30 units, at most. That's far finer than
 // any screen, and keeps a step's sum of weight * slope inside an Int.
@@ -11,20 +14,48 @@ const total_bits = 30
 pub type Exponent = Int where -2300 <= it <= 2300
 
 pub fn exponent_for(rows: [List<F64>], samples: Size) -> Exponent {
-  var highest = 0.0
-  for row in rows {
-    for value in row { highest = max(highest, value) }
+  claim if is_ordinary(rows, samples) {
+    -60 <= result <= 46 and is_fine_enough(rows, samples, result)
   }
 
   // The values are brought below 1 before they're added, since their plain sum could overflow.
+  highest = highest_value(rows)
   (_, coarse) = highest.frexp()
-  var tallest = 0.0
-  for sample in 0..samples {
-    tallest = max(tallest, rows.sum(row => row[sample].ldexp(-coarse)))
+  tallest = greatest_total(rows, samples, -coarse)
+  (_, fine) = tallest.frexp()
+  proof if is_ordinary(rows, samples) { unit_is_fine(rows, samples, highest, tallest) }
+  coarse + fine - total_bits
+}
+
+fn highest_value(rows: [List<F64>]) -> F64 {
+  claim if are_within(rows, 1e18) { is_highest(result, rows) }
+
+  var highest = 0.0
+  for at, row in rows {
+    invariant if are_within(rows, 1e18) { is_highest(highest, rows[..at]) }
+
+    for value in row { highest = max(highest, value) }
   }
 
-  (_, fine) = tallest.frexp()
-  coarse + fine - total_bits
+  highest
+}
+
+// The greatest total at any sample, with each value multiplied by 2^shift.
+fn greatest_total(rows: [List<F64>], samples: Size, shift: Exponent) -> F64 {
+  claim if has_totals(rows, samples, shift) { is_greatest_total(result, rows, samples, shift) }
+
+  var tallest = 0.0
+  for sample in 0..samples {
+    invariant if has_totals(rows, samples, shift) {
+      is_greatest_total(tallest, rows, sample, shift)
+    }
+
+    total = rows.sum(row => row[sample].ldexp(shift))
+    prove identical(total, column(rows, sample, shift).sum())
+    tallest = max(tallest, total)
+  }
+
+  tallest
 }
 
 // Makes a layer for each row. The values have to be finite, and not negative.
@@ -59,4 +90,33 @@ pub spec fn is_rounding_of(layers: [Layer], rows: [List<F64>], exponent: Exponen
 
 spec fn is_nearest(units: Int, value: F64, exponent: Exponent) -> Bool {
   0 <= units <= 1 << total_bits and (F64(units) - value.ldexp(-exponent)).abs() <= 0.5001
+}
+
+// The data for which rounding errors are bounded by proof. Other data is drawn too.
+pub spec fn is_ordinary(rows: [List<F64>], samples: Int) -> Bool {
+  rows.size <= 10_000
+    and (every row in rows { row.size == samples })
+    and are_within(rows, 1e18)
+    and any row in rows {
+      any value in row { value >= 1e-9 }
+    }
+}
+
+spec fn are_within(rows: [List<F64>], limit: F64) -> Bool {
+  every row in rows {
+    every value in row { 0.0 <= value <= limit }
+  }
+}
+
+// At some sample, the values come to about 2^29 units or more.
+pub spec fn is_fine_enough(rows: [List<F64>], samples: Int, exponent: Exponent) -> Bool {
+  any sample in 0..samples { fills(rows, sample, exponent) }
+}
+
+spec fn fills(rows: [List<F64>], sample: Int, exponent: Exponent) -> Bool {
+  every layers: List<Layer> {
+    if is_rounding_of(layers, rows, exponent) {
+      layers.sum(layer => layer.at(sample)) >= 536_000_000
+    }
+  }
 }
