@@ -2,6 +2,44 @@
 
 part of streamgraph
 
+// The input for which rounding errors are bounded by proof: at most 10,000 series, whose highest
+// value is from 1e-9 to 1e18, on a canvas whose height is from 1e-9 to 1e9.
+spec fn is_ordinary(series: [Series], canvas: Extent) -> Bool {
+  series.size > 0
+    and units.is_ordinary(series.map(one => one.values), series[0].values.size)
+    and projection.is_ordinary_height(canvas.height)
+}
+
+spec fn is_to_scale(band: Band, series: [Series], scale: F64, canvas: Extent) -> Bool {
+  (every one in series { one.values.size == band.outline.xs.size })
+    and every sample in 0..band.outline.xs.size {
+      is_to_scale_at(band, series, scale, canvas, sample)
+    }
+}
+
+// Each of the band's series may be out by a billionth of the canvas's height.
+spec fn is_to_scale_at(
+  band: Band,
+  series: [Series],
+  scale: F64,
+  canvas: Extent,
+  sample: Int,
+) -> Bool {
+  if not (0 <= sample < band.outline.xs.size) { return false }
+  drawn = band.outline.bottom[sample] - band.outline.top[sample]
+  wanted = value_of(band.series, series, sample) * scale
+  (drawn - wanted).abs() <= 1e-9 * canvas.height * F64(band.series.size)
+}
+
+spec fn value_of(members: [Int], series: [Series], sample: Int) -> F64 {
+  members.map(at => value_at(series, at, sample)).sum()
+}
+
+spec fn value_at(series: [Series], at: Int, sample: Int) -> F64 {
+  one = series.get(at) else return F64.nan()
+  one.values.get(sample) else F64.nan()
+}
+
 spec fn has_label_inside(band: Band) -> Bool {
   if band.label is some(box) { band.outline.encloses(box) } else { true }
 }
@@ -32,13 +70,15 @@ spec data Working {
   drawn: List<Layer>,
   edges: List<List<Int>>,
   view: Projection,
-  yardstick: Yardstick,
 }
 
 // Each layer is as thick as its series' values together, each of them to the nearest unit.
 spec fn Working.is_made_from(self, rows: [List<F64>], samples: Int) -> Bool {
   units.is_rounding_of(@singles, rows, @exponent)
-    and every layer in @drawn { folding.is_sum_of_series(layer, @singles, samples) }
+    and (every sample in 0..samples { total_at(@drawn, sample) == total_at(@singles, sample) })
+    and every layer in @drawn {
+      layer.has_series_below(rows.size) and folding.is_sum_of_series(layer, @singles, samples)
+    }
 }
 
 // The bands are the drawn layers, in their order, on the baseline that wobbles least.
@@ -60,9 +100,9 @@ spec fn Working.is_improvement(self, steps: Int) -> Bool {
     and order.is_settled(@drawn, steps)
 }
 
-spec fn Working.is_reported_in(self, layout: Layout, steps: Int) -> Bool {
-  identical(layout.wobble, @yardstick.movement_for(wobble_of(@drawn, steps)))
-    and identical(layout.wobble_as_given, @yardstick.movement_for(wobble_of(@given, steps)))
+spec fn Working.is_reported_in(self, layout: Layout, yardstick: Yardstick, steps: Int) -> Bool {
+  identical(layout.wobble, yardstick.movement_for(wobble_of(@drawn, steps)))
+    and identical(layout.wobble_as_given, yardstick.movement_for(wobble_of(@given, steps)))
 }
 
 spec fn Working.explains(self, layout: Layout, series: [Series]) -> Bool {
@@ -71,5 +111,5 @@ spec fn Working.explains(self, layout: Layout, series: [Series]) -> Bool {
   @is_made_from(series.map(one => one.values), steps + 1)
     and @is_drawn_as(layout.bands, steps)
     and @is_improvement(steps)
-    and @is_reported_in(layout, steps)
+    and any yardstick: Yardstick { @is_reported_in(layout, yardstick, steps) }
 }

@@ -2,14 +2,15 @@
 
 pub module
 
-part rules
+part rules, proofs/thickness
 
 import ./stages/folding
 import ./stages/geometry
 import ./stages/labels
-import ./stages/layers { Layer, holders }
+import ./stages/layers { Layer, holders, total_at }
 import ./stages/movement { Yardstick }
 import ./stages/order
+import ./stages/powers
 import ./stages/projection { Projection, is_usable_length }
 import ./stages/stack
 import ./stages/units
@@ -96,6 +97,11 @@ pub fn lay_out(series: [Series], canvas: Extent, options: Options = Options {}) 
     }
   }
 
+  // At every sample, each band is as thick as its value on the one scale.
+  claim if succeeds and is_ordinary(series, canvas) {
+    every band in result.bands { is_to_scale(band, series, result.scale, canvas) }
+  }
+
   // Neighbors meet exactly.
   claim if succeeds {
     every k in 1..result.bands.size {
@@ -140,6 +146,9 @@ pub fn lay_out(series: [Series], canvas: Extent, options: Options = Options {}) 
 
   edges = stack.edges_of(ordered, samples - 1)
   view = Projection.fitting(edges, canvas.height)
+  spec working = Working { exponent, singles, given, drawn: ordered, edges, view }
+  prove working.is_made_from(rows, samples)
+  proof if is_ordinary(series, canvas) { span_is_fine(working, rows, samples) }
   scale = view.scale(exponent) else fail :out_of_scale
   outlines = view.outlines(edges, canvas.width)
 
@@ -164,11 +173,14 @@ pub fn lay_out(series: [Series], canvas: Extent, options: Options = Options {}) 
     wobble_as_given: yardstick.typical_movement(before),
   }
 
-  spec working = Working { exponent, singles, given, drawn: ordered, edges, view, yardstick }
   prove working.is_drawn_as(layout.bands, samples - 1)
   prove working.is_improvement(samples - 1)
-  prove working.is_made_from(rows, samples)
+  prove working.is_reported_in(layout, yardstick, samples - 1)
   prove working.explains(layout, series)
+  proof if is_ordinary(series, canvas) {
+    bands_are_to_scale(working, layout.bands, series, scale, canvas)
+  }
+
   layout
 }
 

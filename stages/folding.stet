@@ -1,6 +1,6 @@
 // Folds the thinnest series into one layer.
 
-import ./layers { Layer, holders }
+import ./layers { Layer, holders, total_at }
 
 // Takes a layer for each series. Returns those that aren't folded, in the same order, and then the
 // shared one, if there is one.
@@ -9,6 +9,8 @@ pub fn fold(layers: [Layer], samples: Size, thin_share: F64, max_bands: Int) -> 
   proved require every at, layer in layers { layer.series == [at] }
   claim every series: Int { holders(result, series) == Int(0 <= series < layers.size) }
   claim every layer in result { is_sum_of_series(layer, layers, samples) }
+  claim every layer in result { layer.has_series_below(layers.size) }
+  claim every sample in 0..samples { total_at(result, sample) == total_at(layers, sample) }
   claim is_in_given_order(result)
 
   is_folded = choose(layers.map(layer => peak(layer)), thin_share, max_bands)
@@ -21,6 +23,11 @@ pub fn fold(layers: [Layer], samples: Size, thin_share: F64, max_bands: Int) -> 
     invariant is_in_given_order(kept)
       and every one in kept { one.series.size == 1 and one.series[0] < at }
     invariant shared.series.size == is_folded[..at].count_of(true)
+    invariant (every one in kept { one.series[0] >= 0 })
+      and every series in shared.series { 0 <= series < at }
+    invariant every sample in 0..samples {
+      total_at(kept, sample) + shared.at(sample) == total_at(layers[..at], sample)
+    }
 
     if is_folded[at] { absorb(edit shared, layer, samples) } else { kept.push(layer) }
   }
@@ -88,6 +95,6 @@ pub spec fn is_sum_of_series(layer: Layer, singles: [Layer], samples: Int) -> Bo
   }
 }
 
-spec fn thickness_of(singles: [Layer], series: Int, sample: Int) -> Int {
+pub spec fn thickness_of(singles: [Layer], series: Int, sample: Int) -> Int {
   if 0 <= series < singles.size { singles[series].at(sample) } else { 0 }
 }

@@ -24,3 +24,11 @@ pub spec fn Layer.at(self, sample: Int) -> Int {
 pub spec fn holders(layers: [Layer], series: Int) -> Int {
   layers.sum(layer => layer.series.count_of(series))
 }
+
+pub spec fn total_at(layers: [Layer], sample: Int) -> Int { layers.sum(layer => layer.at(sample)) }
+
+// It stands for at least one of the caller's series, of which there are count, and for nothing
+// else.
+pub spec fn Layer.has_series_below(self, count: Int) -> Bool {
+  1 <= @series.size <= count and every at in @series { 0 <= at < count }
+}

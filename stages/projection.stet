@@ -1,7 +1,11 @@
 // Stretches stacked edges to fill the canvas.
 
+part proofs/projection
+
 import ./geometry { Extent, Outline, runs_across }
+import ./powers { two_to }
 import ./stack { is_stacked }
+import ./units { Exponent }
 
 // Takes the positions from low to low + span, in the layers' unit, to those from 0 to height.
 pub data Projection { low: Int, span: Int, height: F64 }
@@ -26,10 +30,16 @@ fn part_of(length: F64, part: Int, whole: Int) -> F64 { length * (F64(part) / F6
 
 // The canvas height for a value of 1, where a unit is 2^exponent. It's none if no float holds that
 // accurately. When every value is zero, any scale is right, and this gives 1.
-pub fn Projection.scale(self, exponent: Int) -> F64? {
+pub fn Projection.scale(self, exponent: Exponent) -> F64? {
+  claim if @is_ordinary(exponent) {
+    result is some(scale) and @is_scale(scale, two_to(-exponent))
+  }
+
   if @span == 0 { return 1.0 }
-  (fraction, power) = @height.frexp()
+  (_, power) = @height.frexp()
+  fraction = @height.ldexp(-power)
   scale = (fraction / F64(@span)).ldexp(power - exponent)
+  proof if @is_ordinary(exponent) { scale_is_close(self, exponent) }
   if is_usable_length(scale) { scale } else { none }
 }
 
@@ -93,20 +103,15 @@ pub spec fn Projection.covers(self, edges: [List<Int>]) -> Bool {
   }
 }
 
-proof fn keeps_order(view: Projection, upper: Int, lower: Int) {
-  require is_usable_length(view.height) and view.low <= upper <= lower <= view.low + view.span
-  claim 0.0 <= view.y(upper) <= view.y(lower) <= view.height
-
-  if view.span > 0 {
-    parts_keep_order(view.height, upper - view.low, lower - view.low, view.span)
-  }
+// The sizes for which rounding errors are bounded by proof.
+pub spec fn Projection.is_ordinary(self, exponent: Exponent) -> Bool {
+  is_ordinary_height(@height) and @span >= 536_000_000 and -60 <= exponent <= 46
 }
 
-proof fn parts_keep_order(length: F64, less: Int, more: Int, whole: Int) {
-  require is_usable_length(length) and 0 <= less <= more <= whole and whole > 0
-  claim 0.0 <= part_of(length, less, whole) <= part_of(length, more, whole) <= length
-  claim part_of(length, 0, whole) == 0.0 and part_of(length, whole, whole) == length
+pub spec fn is_ordinary_height(height: F64) -> Bool { 1e-9 <= height <= 1e9 }
 
-  prove F64(whole) / F64(whole) == 1.0
-  prove F64(0) / F64(whole) == 0.0
+// The scale is the height of one unit, times the rate of units for a value of 1.
+pub spec fn Projection.is_scale(self, scale: F64, rate: F64) -> Bool {
+  exact = @height / F64(@span) * rate
+  1e-58 <= scale <= 1e30 and (scale - exact).abs() <= 1e-14 * exact
 }

@@ -2,7 +2,7 @@
 
 part proofs/units
 
-import ./layers { Layer }
+import ./layers { Layer, total_at }
 import ./powers { two_to }
 
 // The greatest total at any sample comes to just under 2^30 units, at most. That's far finer than
@@ -115,8 +115,6 @@ pub spec fn is_fine_enough(rows: [List<F64>], samples: Int, exponent: Exponent) 
 
 spec fn fills(rows: [List<F64>], sample: Int, exponent: Exponent) -> Bool {
   every layers: List<Layer> {
-    if is_rounding_of(layers, rows, exponent) {
-      layers.sum(layer => layer.at(sample)) >= 536_000_000
-    }
+    if is_rounding_of(layers, rows, exponent) { total_at(layers, sample) >= 536_000_000 }
   }
 }

@@ -64,7 +64,7 @@ proof fn unit_is_fine(rows: [List<F64>], samples: Int, highest: F64, tallest: F6
   } by {
     prove every layers: List<Layer> {
       if is_rounding_of(layers, rows, coarse + fine - total_bits) {
-        layers.sum(layer => layer.at(sample)) >= 536_000_000
+        total_at(layers, sample) >= 536_000_000
       }
     } by {
       tallest_fills(layers, rows, samples, sample, coarse, tallest)
@@ -118,7 +118,7 @@ proof fn tallest_fills(
   require column(rows, sample, -coarse).sum() == tallest
     and is_small_column(column(rows, sample, -coarse))
 
-  claim layers.sum(layer => layer.at(sample)) >= 536_000_000
+  claim total_at(layers, sample) >= 536_000_000
 
   spec (xs, counts) = (column(rows, sample, -coarse), layers.map(layer => layer.at(sample)))
   spec rate = two_to(total_bits - fine)

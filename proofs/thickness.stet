@@ -1,0 +1,88 @@
+// Why each band is as thick as its value on the canvas, and not only in whole units.
+
+part of streamgraph
+
+// The canvas's height is at least the stream's greatest thickness, so a unit is a tiny part of it.
+proof fn span_is_fine(working: Working, rows: [List<F64>], samples: Int) {
+  require working.is_made_from(rows, samples)
+    and units.is_fine_enough(rows, samples, working.exponent)
+  require stack.is_stack_of(working.edges, working.drawn, samples - 1)
+    and working.view.covers(working.edges)
+
+  claim working.view.span >= 536_000_000
+
+  prove every sample in 0..samples { total_at(working.singles, sample) <= working.view.span } by {
+    edge_is_total(working.edges, working.drawn, samples - 1, working.drawn.size, sample)
+  }
+}
+
+proof fn edge_is_total(edges: [List<Int>], layers: [Layer], steps: Int, k: Int, sample: Int) {
+  require stack.is_stack_of(edges, layers, steps) and 0 <= k <= layers.size and 0 <= sample <= steps
+  claim edges[k][sample] - edges[0][sample] == total_at(layers[..k], sample)
+
+  if k > 0 { edge_is_total(edges, layers, steps, k - 1, sample) }
+}
+
+proof fn bands_are_to_scale(
+  working: Working,
+  bands: [Band],
+  series: [Series],
+  scale: F64,
+  canvas: Extent,
+) {
+  require is_ordinary(series, canvas) and identical(working.view.height, canvas.height)
+  require working.is_made_from(series.map(one => one.values), series[0].values.size)
+  require working.is_drawn_as(bands, series[0].values.size - 1)
+  require working.view.is_ordinary(working.exponent)
+  require working.view.is_scale(scale, powers.two_to(-working.exponent))
+
+  claim every band in bands { is_to_scale(band, series, scale, canvas) }
+
+  spec rate = powers.two_to(-working.exponent)
+  prove every k, band in bands {
+    every sample in 0..series[0].values.size { is_to_scale_at(band, series, scale, canvas, sample) }
+  } by {
+    spec (upper, lower) = (working.edges[k][sample], working.edges[k + 1][sample])
+    layer_is_close(working, series, working.drawn[k], sample)
+    prove lower - upper == working.drawn[k].at(sample)
+    projection.thickness_is_close(
+      working.view,
+      upper,
+      lower,
+      value_of(band.series, series, sample),
+      band.series.size,
+      rate,
+      scale,
+    )
+  }
+}
+
+proof fn layer_is_close(working: Working, series: [Series], layer: Layer, sample: Int) {
+  spec rows = series.map(one => one.values)
+
+  require series.size > 0
+    and units.is_ordinary(rows, series[0].values.size)
+    and 0 <= sample < series[0].values.size
+  require -60 <= working.exponent <= 46
+    and units.is_rounding_of(working.singles, rows, working.exponent)
+  require layer.has_series_below(series.size)
+    and folding.is_sum_of_series(layer, working.singles, series[0].values.size)
+
+  spec rate = powers.two_to(-working.exponent)
+
+  claim units.is_close_sum(
+    layer.at(sample),
+    value_of(layer.series, series, sample),
+    rate,
+    layer.series.size,
+  )
+
+  spec counts = layer.series.map(at => folding.thickness_of(working.singles, at, sample))
+  spec values = layer.series.map(at => value_at(series, at, sample))
+  prove every place, at in layer.series { units.is_close(counts[place], values[place], rate) } by {
+    prove identical(values[place], rows[at][sample])
+    powers.ldexp_multiplies(rows[at][sample], -working.exponent)
+  }
+
+  units.errors_add_up(counts, values, rate)
+}
