@@ -2,6 +2,29 @@
 
 part of streamgraph
 
+spec fn can_be_drawn(series: [Series], canvas: Extent, options: Options) -> Bool {
+  are_drawable(series)
+    and (canvas.width.is_finite() and canvas.width >= F64.smallest_normal())
+    and (canvas.height.is_finite() and canvas.height >= F64.smallest_normal())
+    and 0.0 <= options.thin_share <= 1.0
+    and (options.max_bands else 1) >= 1
+    and is_drawable_label(options.shared_label)
+}
+
+spec fn are_drawable(series: [Series]) -> Bool {
+  series.size > 0 and every one in series {
+    one.values.size >= 2
+      and one.values.size == series[0].values.size
+      and is_drawable_label(one.label)
+      and every value in one.values { value.is_finite() and value >= 0.0 }
+  }
+}
+
+spec fn is_drawable_label(label: Extent?) -> Bool {
+  size = label else return true
+  size.width.is_finite() and size.width >= 0.0 and size.height.is_finite() and size.height >= 0.0
+}
+
 // The input for which rounding errors are bounded by proof: at most 10,000 series, whose highest
 // value is from 1e-9 to 1e18, on a canvas whose height is from 1e-9 to 1e9.
 spec fn is_ordinary(series: [Series], canvas: Extent) -> Bool {

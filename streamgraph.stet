@@ -90,6 +90,12 @@ Problem is Shown {
 // Stacks the series so that they fill the canvas.
 pub fn lay_out(series: [Series], canvas: Extent, options: Options = Options {}) -> Layout
     fails Problem {
+  // What can't be drawn is refused, and nothing else is, unless no float can hold its scale.
+  claim if not can_be_drawn(series, canvas, options) { fails }
+  claim if can_be_drawn(series, canvas, options) {
+    succeeds or (fails :out_of_scale and not is_ordinary(series, canvas))
+  }
+
   // Every series is in exactly one band, and the bands hold nothing else.
   claim if succeeds {
     every at: Int {
@@ -205,6 +211,8 @@ fn check_options(options: Options) fails Problem {
 }
 
 fn check_series(series: [Series]) fails Problem {
+  claim succeeds == are_drawable(series)
+
   first = series.first() else fail :no_series
   if first.values.size < 2 { fail :too_few_samples }
   for at, one in series {
