@@ -146,6 +146,18 @@ test "series may swing between nothing and the whole stream in one step" {
   expect_rules(series, canvas, lay_out(series, canvas, Options { thin_share: 0.0 }))
 }
 
+// There are more series than the proofs cover, and each is rounded up by almost half a unit, which
+// carries the total past 2^30 units.
+test "a crowd of specks may be rounded up beside a swinging stream" {
+  speck = one("speck", [0.5001, 0.5001, 0.0])
+  nearly_all = F64((1 << 30) - 10_003)
+  series = [one("a", [nearly_all, 0.0, nearly_all]), one("b", [0.0, nearly_all, 0.0])].list()
+    + List.filled(20_000, speck)
+  layout = lay_out(series, canvas)
+  expect_rules(series, canvas, layout)
+  expect layout.bands.size == 3
+}
+
 test "huge and tiny values are drawn" {
   value = each(F64.max_value(), 1e-300)
   series = [one("a", [value, value / 3.0]), one("b", [value, 0.0])]
