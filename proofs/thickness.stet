@@ -44,7 +44,6 @@ proof fn bands_are_to_scale(
   } by {
     spec (upper, lower) = (working.edges[k][sample], working.edges[k + 1][sample])
     layer_is_close(working, series, working.drawn[k], sample)
-    prove lower - upper == working.drawn[k].at(sample)
     projection.thickness_is_close(
       working.view,
       upper,

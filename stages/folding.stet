@@ -57,6 +57,8 @@ fn choose(peaks: [Size], thin_share: F64, max_bands: Int) -> List<Bool> {
   if count < 2 { return is_folded }
 
   thinnest_first = List.filled_by(peaks.size, at => at).sorted_by(at => (peaks[at], -at))
+
+  // No series comes up twice, so each pass folds one more.
   prove every j in 0..peaks.size {
     every i in 0..j { thinnest_first[i] != thinnest_first[j] }
   }

@@ -31,7 +31,6 @@ pub fn Yardstick.typical_movement(self, wobble: i128) -> F64 {
   if @weight <= 0 or @tallest <= 0 { return 0.0 }
   mean_square = wobble.mul_div(1 << (2 * fraction_bits), @weight, :floor)
     else panic("a slope is at most twice the greatest total")
-  proof mean_is_unique(wobble, @weight, mean_square)
 
   // A slope is twice the movement of the middle.
   F64(whole_root(mean_square)) / (F64(@tallest) * F64(2 << fraction_bits))
@@ -88,10 +87,4 @@ pub proof fn less_wobble_is_less_movement(yardstick: Yardstick, less: Int, more:
     prove 0 <= small <= large
     prove root_of(small) <= root_of(large)
   }
-}
-
-proof fn mean_is_unique(wobble: Int, weight: Int, mean: Int) {
-  require weight > 0
-  require mean * weight <= wobble * (1 << (2 * fraction_bits)) < (mean + 1) * weight
-  claim mean == fine_mean(wobble, weight)
 }

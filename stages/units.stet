@@ -31,9 +31,7 @@ fn highest_value(rows: [List<F64>]) -> F64 {
   claim if are_within(rows, 1e18) { is_highest(result, rows) }
 
   var highest = 0.0
-  for at, row in rows {
-    invariant if are_within(rows, 1e18) { is_highest(highest, rows[..at]) }
-
+  for row in rows {
     for value in row { highest = max(highest, value) }
   }
 

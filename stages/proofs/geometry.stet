@@ -37,13 +37,11 @@ proof fn clear_in_step(outline: Outline, box: Rect, step: Int, x: F64) {
   line_never_turns(from, to, top[step], top[step + 1], x, x)
   line_never_turns(from, to, bottom[step], bottom[step + 1], x, x)
   if from < left {
-    prove outline.clears_in_step(box, step, left)
     line_never_turns(from, to, top[step], top[step + 1], left, x)
     line_never_turns(from, to, bottom[step], bottom[step + 1], left, x)
   }
 
   if right < to {
-    prove outline.clears_in_step(box, step, right)
     line_never_turns(from, to, top[step], top[step + 1], x, right)
     line_never_turns(from, to, bottom[step], bottom[step + 1], x, right)
   }

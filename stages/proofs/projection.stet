@@ -29,9 +29,7 @@ proof fn scale_is_close(view: Projection, exponent: Exponent) {
   claim view.is_scale(share.ldexp(power - exponent), two_to(-exponent))
 
   powers.frexp_brackets(view.height)
-  prove power <= 30
   powers.ldexp_multiplies(view.height, -power)
-  prove 0.0 <= share <= 1.0
   powers.ldexp_multiplies(share, power - exponent)
   powers.powers_add(-power, power - exponent)
   regroups(view, two_to(-power), two_to(power - exponent))

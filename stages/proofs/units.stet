@@ -34,7 +34,6 @@ proof fn unit_is_fine(rows: [List<F64>], samples: Int, highest: F64, tallest: F6
 
   claim -30 <= coarse + fine <= 76 and is_fine_enough(rows, samples, coarse + fine - total_bits)
 
-  prove highest >= 1e-9
   powers.frexp_brackets(highest)
   prove every sample in 0..samples { is_small_column(column(rows, sample, -coarse)) } by {
     column_is_small(rows, samples, sample, highest)
@@ -52,11 +51,8 @@ proof fn unit_is_fine(rows: [List<F64>], samples: Int, highest: F64, tallest: F6
   } by {
     powers.ldexp_multiplies(value, -coarse)
     prove column(rows, sample, -coarse)[at] >= 0.49
-    prove bounds_its_items(column(rows, sample, -coarse))
   }
 
-  prove 0.49 <= tallest <= 20_000.0
-  prove -1 <= fine <= 15
   prove every sample in 0..samples {
     if column(rows, sample, -coarse).sum() == tallest {
       fills(rows, sample, coarse + fine - total_bits)
@@ -123,7 +119,6 @@ proof fn tallest_fills(
   spec (xs, counts) = (column(rows, sample, -coarse), layers.map(layer => layer.at(sample)))
   spec rate = two_to(total_bits - fine)
   prove every at in 0..rows.size { is_close(counts[at], xs[at], rate) } by {
-    prove is_nearest(counts[at], rows[at][sample], coarse + fine - total_bits)
     scaled_twice(counts[at], rows[at][sample], -coarse, total_bits - fine)
   }
 
@@ -138,7 +133,6 @@ proof fn fills_half_the_bits(tallest: F64) {
 
   powers.frexp_brackets(tallest)
   powers.powers_add(-tallest.frexp().1, total_bits)
-  prove two_to(total_bits) == 1_073_741_824.0
 }
 
 proof fn scaled_twice(count: Int, value: F64, first: Int, second: Int) {
@@ -149,17 +143,6 @@ proof fn scaled_twice(count: Int, value: F64, first: Int, second: Int) {
   powers.ldexp_multiplies(value, first)
   powers.ldexp_multiplies(value, first + second)
   powers.powers_add(first, second)
-  regroups(count, value, two_to(first), two_to(second))
-}
-
-proof fn regroups(count: Int, value: F64, a: F64, b: F64) {
-  require 0 <= count <= 1 << total_bits
-    and 0.0 <= value <= 1e18
-    and 1e-29 <= a <= 1e29
-    and 1e-29 <= b <= 1e29
-  require (F64(count) - value * (a * b)).abs() <= 0.5001
-  require value * a <= 1.1
-  claim is_close(count, value * a, b)
 }
 
 // A count of units stands for a value, at so many units for a value of 1.
