@@ -55,27 +55,44 @@ demo/main.stet draws thirty series as an SVG picture:
 Sixty series of 1,000 samples take about 20 ms, and of 100,000 samples about 2 s.
 
 ## What's proved
-Of every layout that `lay_out` returns:
-- Every series is in exactly one band.
-- Each band's bottom edge is identical to the next one's top edge.
+These are `lay_out`'s claims, in streamgraph.stet. The words that they use are in rules.stet.
 
-The work in between is done in whole units, each about a billionth of the stream's greatest
-thickness. Of those stages, and in those units:
-- Folding makes a band exactly as thick as its series together, and stacking keeps that thickness,
-  at every sample.
-- The chosen order wobbles no more than the given one, and the swaps never raise the wobble. They
-  come to an end, and then no swap of two neighbors would lower it. That needn't be the best of all
-  orders.
-- At each step, no other shift of the baseline would wobble less.
+Of every layout that it returns:
+- Every series is in exactly one band. A band has its own series' name, and its label has that
+  series' size. The shared band has the ones in the options.
+- Each band's bottom edge is identical to the next one's top edge.
+- Each band runs from the canvas's left side to its right, stays on it, and is never upside down.
+- `layout.wobble` is never more than `layout.wobble_as_given`.
+- The outlines are the values, each rounded to a whole unit, stacked, and stretched by one
+  projection. In those units, the stack wobbles no more than the same bands in the order given, no
+  swap of two neighbors would lower its wobble, and at each step no other shift of the baseline
+  would. That needn't be the best of all orders. The two reported wobbles are those of that stack
+  and of the given order, put on one yardstick.
+
+Of *ordinary* input, which is at most 10,000 series whose highest value is from 1e-9 to 1e18, on a
+canvas whose height is from 1e-9 to 1e9:
+- At every sample, a band's thickness on the canvas is its value times `layout.scale`, to within a
+  billionth of the canvas's height for each series in the band.
+
+Input that can't be drawn is refused. Other input is only ever refused as `out_of_scale`, and
+ordinary input never is. The swaps come to an end.
+
+These proofs are about calls that return or fail. They don't rule out a panic.
 
 ## What's checked on every call
 A label's box is returned only if it passes a check that it lies inside its band. That check is
-proved right at each sample under the box. At the box's two sides, between samples, it's only tested.
+proved: a box that passes is within the band's two ends, and between its edges at every x across
+the box, whether or not there's a sample there. Between samples, an edge is the straight line as
+floats work it out, which can be a rounding error from the exact one.
 
 ## What's only tested
-- Turning values into units, and units into canvas positions. So on the canvas, it's only tested
-  that thickness follows one scale (to a billionth of the canvas's height for each series), that
-  nothing falls outside, and that the two reported wobbles match the outlines.
-- That a band with room for its label gets one, by comparing with a scan along the band.
-- Which series are folded, and that calm bands start in the middle.
-- That bad input is refused, that good input isn't, and that nothing overflows or panics.
+- That thickness follows `layout.scale` for input that isn't ordinary, such as all zeros, or the
+  largest and smallest floats.
+- That the reported wobbles are in the terms given above, as a share of the greatest thickness.
+- That the samples are evenly spaced, and that the stream touches the canvas's top and bottom.
+- That a band with room for its label gets one, by comparing with a scan along the band, and where
+  in the band it goes.
+- Which series are folded, by comparing with a plain version, and the options' defaults.
+- How calm is judged, and that calm bands start in the middle.
+- Which reason a refusal gives.
+- That nothing overflows or panics, and that the search for a label's place comes to an end.
