@@ -82,9 +82,34 @@ pub proof fn less_wobble_is_less_movement(yardstick: Yardstick, less: Int, more:
 
   claim 0.0 <= yardstick.movement_for(less) <= yardstick.movement_for(more)
 
-  if yardstick.weight > 0 {
+  if yardstick.weight > 0 and yardstick.tallest > 0 {
     spec (small, large) = (fine_mean(less, yardstick.weight), fine_mean(more, yardstick.weight))
-    prove 0 <= small <= large
-    prove root_of(small) <= root_of(large)
+    means_keep_order(less, more, yardstick.weight)
+    roots_keep_order(small, large)
+    shares_keep_order(
+      min(root_of(small), root_limit),
+      min(root_of(large), root_limit),
+      yardstick.tallest,
+    )
   }
+}
+
+proof fn means_keep_order(less: Int, more: Int, weight: Int) {
+  require 0 <= less <= more and weight > 0
+  claim 0 <= fine_mean(less, weight) <= fine_mean(more, weight)
+}
+
+proof fn roots_keep_order(less: Int, more: Int) {
+  require 0 <= less <= more
+  claim root_of(less) <= root_of(more)
+
+  if less < more { roots_keep_order(less, more - 1) }
+}
+
+proof fn shares_keep_order(less: Int, more: Int, tallest: Int) {
+  require 0 <= less <= more <= root_limit and 0 < tallest <= Int.max_value()
+
+  spec whole = F64(tallest) * F64(2 << fraction_bits)
+
+  claim 0.0 <= F64(less) / whole <= F64(more) / whole
 }

@@ -206,10 +206,48 @@ proof fn swap_last_two(above: [Layer], upper: Layer, lower: Layer, step: Int) {
   claim slopes_of(after, step) == slopes_of(before, step) + 2 * twist
   claim step_wobble(after, step, 0) == step_wobble(before, step, 0) + 4 * twist * pair_slope
 
+  add_two_layers(above, upper, lower, step)
+  add_two_layers(above, lower, upper, step)
+  pair_after_swap(upper, lower, step, push_of(above, step), twist, pair_slope)
+}
+
+// What two layers add to a step's slopes and to its squares, when those above them grow by push.
+spec fn pair_sums(upper: Layer, lower: Layer, step: Int, push: Int) -> (Int, Int) {
+  opaque
+
+  (a, b, c, d) = (upper.at(step), upper.at(step + 1), lower.at(step), lower.at(step + 1))
+  (first, second) = (2 * push + (b - a), 2 * (push + (b - a)) + (d - c))
+  (
+    (a + b) * first + (c + d) * second,
+    weighted_square(a + b, first) + weighted_square(c + d, second),
+  )
+}
+
+proof fn pair_after_swap(
+  upper: Layer,
+  lower: Layer,
+  step: Int,
+  push: Int,
+  twist: Int,
+  pair_slope: Int,
+) {
+  require twist == twist_of(upper, lower, step)
+  require pair_slope == 2 * push + push_of([upper, lower], step)
+
+  spec (before, after) = (pair_sums(upper, lower, step, push), pair_sums(lower, upper, step, push))
+
+  claim after.0 == before.0 + 2 * twist
+  claim after.1 == before.1 + 4 * twist * pair_slope
+}
+
+proof fn add_two_layers(above: [Layer], upper: Layer, lower: Layer, step: Int) {
+  spec added = pair_sums(upper, lower, step, push_of(above, step))
+
+  claim slopes_of(above + [upper] + [lower], step) == slopes_of(above, step) + added.0
+  claim step_wobble(above + [upper] + [lower], step, 0) == step_wobble(above, step, 0) + added.1
+
   add_layer(above, upper, step)
-  add_layer(above, lower, step)
   add_layer(above + [upper], lower, step)
-  add_layer(above + [lower], upper, step)
 }
 
 proof fn add_layer(above: [Layer], layer: Layer, step: Int) {
@@ -220,5 +258,5 @@ proof fn add_layer(above: [Layer], layer: Layer, step: Int) {
   claim push_of(above + [layer], step) == push_of(above, step) + growth
   claim slopes_of(above + [layer], step) == slopes_of(above, step) + weight * slope
   claim step_wobble(above + [layer], step, 0)
-    == step_wobble(above, step, 0) + weight * slope * slope
+    == step_wobble(above, step, 0) + weighted_square(weight, slope)
 }
