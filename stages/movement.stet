@@ -84,26 +84,12 @@ pub proof fn less_wobble_is_less_movement(yardstick: Yardstick, less: Int, more:
 
   if yardstick.weight > 0 and yardstick.tallest > 0 {
     spec (small, large) = (fine_mean(less, yardstick.weight), fine_mean(more, yardstick.weight))
-    means_keep_order(less, more, yardstick.weight)
-    roots_keep_order(small, large)
     shares_keep_order(
       min(root_of(small), root_limit),
       min(root_of(large), root_limit),
       yardstick.tallest,
     )
   }
-}
-
-proof fn means_keep_order(less: Int, more: Int, weight: Int) {
-  require 0 <= less <= more and weight > 0
-  claim 0 <= fine_mean(less, weight) <= fine_mean(more, weight)
-}
-
-proof fn roots_keep_order(less: Int, more: Int) {
-  require 0 <= less <= more
-  claim root_of(less) <= root_of(more)
-
-  if less < more { roots_keep_order(less, more - 1) }
 }
 
 proof fn shares_keep_order(less: Int, more: Int, tallest: Int) {
