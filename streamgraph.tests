@@ -203,9 +203,24 @@ test "a series is thin by its peak, wherever that is, and not by its sum" {
   expect folded(series, Options { thin_share: 0.0, max_bands: 3 }) == [1, 2]
 }
 
+fn steady(values: [F64]) -> List<Series> { values.map(value => one("steady", [value, value])) }
+
 test "by default, a series is folded if it's under 2% of the highest" {
-  series = [10_000.0, 200.0, 199.0, 0.0].map(value => one("steady", [value, value]))
-  expect folded(series) == [2, 3]
+  expect folded(steady([10_000.0, 200.0, 199.0, 0.0])) == [2, 3]
+}
+
+test "a series that's exactly at the share isn't folded" {
+  expect folded(steady([30.0, 0.6, 0.6])) == []
+}
+
+test "a series is at the share even if the product is rounded up" {
+  expect 0.07 * 100.0 > 7.0
+  expect folded(steady([100.0, 7.0, 7.0]), Options { thin_share: 0.07 }) == []
+}
+
+test "the thinnest are folded, however small they all are beside the highest" {
+  series = steady([1e12, 1.0, 2.0, 400.0])
+  expect folded(series, Options { thin_share: 0.0, max_bands: 3 }) == [1, 2]
 }
 
 test "by default, there's no limit on bands" {
