@@ -63,6 +63,15 @@ spec fn value_at(series: [Series], at: Int, sample: Int) -> F64 {
   one.values.get(sample) else F64.nan()
 }
 
+// No series in a shared band has a higher peak than one that has its own band.
+spec fn folds_the_thinnest(bands: [Band], series: [Series]) -> Bool {
+  every shared in bands {
+    every own in bands {
+      folding.is_fair(shared.series, own.series, series.map(one => one.values))
+    }
+  }
+}
+
 spec fn has_label_inside(band: Band) -> Bool {
   if band.label is some(box) { band.outline.encloses(box) } else { true }
 }

@@ -103,6 +103,9 @@ pub fn lay_out(series: [Series], canvas: Extent, options: Options = Options {}) 
     }
   }
 
+  // It's the thinnest series that are folded, by the caller's own numbers.
+  claim if succeeds { folds_the_thinnest(result.bands, series) }
+
   // At every sample, each band is as thick as its value on the one scale.
   claim if succeeds and is_ordinary(series, canvas) {
     every band in result.bands { is_to_scale(band, series, result.scale, canvas) }

@@ -270,6 +270,25 @@ test "the series that fold are those that a plain version folds" (
   expect_rules(series, canvas, lay_out(series, canvas, options))
 }
 
+type Percent = Int where 1 <= it <= 100
+
+// The float that a caller gets by writing these digits and this power of ten.
+fn decimal(digits: Int, power: Int) -> F64 {
+  "{digits}e{power}".to_float() else panic("that's a number")
+}
+
+test "a series is thin just if it's under the share in the caller's own decimals" (
+  n: u32,
+  percent: Percent,
+  power: i8,
+) {
+  hundredth = Int(n) + 1
+  at_share = percent * hundredth
+  digits = [100 * hundredth, at_share + 1, at_share, at_share - 1, 0]
+  series = steady(digits.map(peak => decimal(min(peak, digits[0]), power)))
+  expect folded(series, Options { thin_share: decimal(percent, -2) }) == [3, 4]
+}
+
 test "each band gets its own label, if it has a size and there's room" {
   series = [
     one("thick", [40.0, 40.0]),

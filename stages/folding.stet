@@ -90,6 +90,18 @@ pub spec fn is_in_given_order(layers: [Layer]) -> Bool {
   }
 }
 
+// Takes the series of two layers. If the first is shared and the second isn't, nothing in the first
+// has a higher peak than the second.
+pub spec fn is_fair(shared: [Int], own: [Int], rows: [List<F64>]) -> Bool {
+  if shared.size < 2 or own.size != 1 { return true }
+  every at in shared { peak_of(rows, at) <= peak_of(rows, own[0]) }
+}
+
+spec fn peak_of(rows: [List<F64>], series: Int) -> F64 {
+  row = rows.get(series) else return F64.nan()
+  row.max() else F64.nan()
+}
+
 // At every sample, the layer is as thick as its series are together.
 pub spec fn is_sum_of_series(layer: Layer, singles: [Layer], samples: Int) -> Bool {
   every sample in 0..samples {
