@@ -19,8 +19,8 @@
 ## Other rules that a user would notice
 - A lone thin series keeps its own band, since folding it would save nothing and lose its name.
 - Of series with equal peaks, the later ones are folded first.
-- Peaks are compared after rounding to about a billionth of the stream's greatest thickness, so one
-  that's exactly at `thin_share`, such as 0.6 beside 30, may be folded.
+- A peak that's exactly at `thin_share`, such as 0.6 beside 30, isn't thin. To allow for rounding,
+  nor is one that falls short of it by about one part in 1e15 or less.
 - The shared band is ordered like any other, so it may lie in the middle.
 - A band is calm if the sum of its squared changes is small, whatever its thickness.
 - A label that has equal room in several places goes in the one nearest the middle of the canvas.

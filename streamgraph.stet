@@ -150,7 +150,8 @@ pub fn lay_out(series: [Series], canvas: Extent, options: Options = Options {}) 
   rows = series.map(one => one.values)
   exponent = units.exponent_for(rows, samples)
   singles = units.to_layers(rows, exponent)
-  given = folding.fold(singles, samples, options.thin_share, options.max_bands else series.size)
+  max_bands = options.max_bands else series.size
+  given = folding.fold(singles, rows, samples, options.thin_share, max_bands)
   ordered = order.arrange(given, samples - 1)
 
   edges = stack.edges_of(ordered, samples - 1)

@@ -2,18 +2,31 @@
 
 import ./layers { Layer, holders, total_at }
 
-// Takes a layer for each series. Returns those that aren't folded, in the same order, and then the
-// shared one, if there is one.
-pub fn fold(layers: [Layer], samples: Size, thin_share: F64, max_bands: Int) -> List<Layer> {
-  require not layers.is_empty()
+// The peaks and the share have each been rounded to a float, and so has any arithmetic on them. So
+// a peak is only under the share if it's under this much of it.
+const clearly_under = 1.0 - 1e-15
+
+// Takes a layer for each series, and the row of values that it was rounded from. Returns those that
+// aren't folded, in the same order, and then the shared one, if there is one.
+pub fn fold(
+  layers: [Layer],
+  rows: [List<F64>],
+  samples: Size,
+  thin_share: F64,
+  max_bands: Int,
+) -> List<Layer> {
+  require not layers.is_empty() and rows.size == layers.size
   proved require every at, layer in layers { layer.series == [at] }
   claim every series: Int { holders(result, series) == Int(0 <= series < layers.size) }
   claim every layer in result { is_sum_of_series(layer, layers, samples) }
   claim every layer in result { layer.has_series_below(layers.size) }
   claim every sample in 0..samples { total_at(result, sample) == total_at(layers, sample) }
   claim is_in_given_order(result)
+  claim every first in result {
+    every second in result { is_fair(first.series, second.series, rows) }
+  }
 
-  is_folded = choose(layers.map(layer => peak(layer)), thin_share, max_bands)
+  is_folded = choose(rows.map(row => peak(row)), thin_share, max_bands)
   var kept = List<Layer>(), shared = Layer { series: [], thickness: List.filled(samples, Size(0)) }
   for at, layer in layers {
     invariant every series: Int {
@@ -23,8 +36,8 @@ pub fn fold(layers: [Layer], samples: Size, thin_share: F64, max_bands: Int) -> 
     invariant is_in_given_order(kept)
       and every one in kept { one.series.size == 1 and one.series[0] < at }
     invariant shared.series.size == is_folded[..at].count_of(true)
-    invariant (every one in kept { one.series[0] >= 0 })
-      and every series in shared.series { 0 <= series < at }
+    invariant (every one in kept { one.series[0] >= 0 and not is_folded[one.series[0]] })
+      and every series in shared.series { 0 <= series < at and is_folded[series] }
     invariant every sample in 0..samples {
       total_at(kept, sample) + shared.at(sample) == total_at(layers[..at], sample)
     }
@@ -37,16 +50,20 @@ pub fn fold(layers: [Layer], samples: Size, thin_share: F64, max_bands: Int) -> 
 }
 
 // A series is judged by its peak, so one that's thick only for a moment keeps its own band.
-fn peak(layer: Layer) -> Size {
-  layer.thickness.max() else panic("there's at least one sample")
-}
+fn peak(row: [F64]) -> F64 { row.max() else panic("there's at least one sample") }
 
 // Says for each series whether it's folded.
-fn choose(peaks: [Size], thin_share: F64, max_bands: Int) -> List<Bool> {
+fn choose(peaks: [F64], thin_share: F64, max_bands: Int) -> List<Bool> {
+  require peaks.all(own => own >= 0.0)
   claim result.size == peaks.size and result.count_of(true) != 1
+  claim every i in 0..peaks.size {
+    every j in 0..peaks.size {
+      if result[i] and not result[j] { peaks[i] <= peaks[j] }
+    }
+  }
 
   highest = peaks.max() else panic("there's at least one series")
-  thin = peaks.count(units => F64(units) < thin_share * F64(highest))
+  thin = peaks.count(own => highest > 0.0 and own / highest < thin_share * clearly_under)
 
   // The shared band takes up one of the places.
   extra = if peaks.size > max_bands { peaks.size - max_bands + 1 } else { 0 }
@@ -65,6 +82,7 @@ fn choose(peaks: [Size], thin_share: F64, max_bands: Int) -> List<Bool> {
 
   for rank, at in thinnest_first[..count] {
     invariant is_folded.size == peaks.size and is_folded.count_of(true) == rank
+    invariant every earlier in 0..rank { is_folded[thinnest_first[earlier]] }
     invariant every later in rank..peaks.size { not is_folded[thinnest_first[later]] }
 
     is_folded[at] = true

@@ -2,7 +2,8 @@ import ./plain
 
 fn groups(peaks: [u8], thin_share: F64, max_bands: Int) -> List<List<Int>> {
   layers = plain.layers_of(peaks.map(n => [0, n, 0, 0]))
-  fold(layers, 4, thin_share, max_bands).map(layer => layer.series)
+  rows = layers.map(layer => layer.thickness.map(units => F64(units)))
+  fold(layers, rows, 4, thin_share, max_bands).map(layer => layer.series)
 }
 
 test "series under the share are folded, and one that's exactly at it isn't" {
