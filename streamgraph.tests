@@ -324,6 +324,23 @@ test "a label has its own series' size, and is left out if that's too large" (
   }
 }
 
+test "a label may be exactly as high as a level stretch of its band" {
+  label = Extent { width: 16.4, height: 100.0 }
+  ledge = Series { name: "ledge", values: [1.0, 1.0, 1.0, 0.0, 0.0, 0.0, 0.0, 0.0], label }
+  expect lay_out([ledge], canvas).bands[0].label is not none
+}
+
+test "stripes that are exactly as high as their labels all get them" {
+  stripe = Series {
+    name: "stripe",
+    values: [1.0, 1.0],
+    label: Extent { width: 40.0, height: 14.0 },
+  }
+
+  layout = lay_out(List.filled(11, stripe), Extent { width: 300.0, height: 154.0 })
+  expect layout.bands.count(band => band.label is not none) == 11
+}
+
 test "the shared band has no label unless it's given a size" {
   series = [one("a", [1.0, 1.0]), one("b", [1.0, 1.0])]
   expect lay_out(series, canvas, Options { max_bands: 1 }).bands[0].label is none
