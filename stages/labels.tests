@@ -37,6 +37,28 @@ test "rounding doesn't cost a label its place at the right end" {
   expect corner(wedge, 0.3, 13.0) is not none
 }
 
+type Step = Int where 0 <= it < 7
+
+test "a label is placed if its band contains it along a level step" (
+  samples: [(u8, u8); 8],
+  step: Step,
+  across: u8,
+) {
+  // Sevenths and tenths make sure that there's rounding.
+  var levels = samples.map(((top, thickness)) => (F64(top) / 10.0, F64(thickness) / 10.0))
+  levels[step + 1] = levels[step]
+  outline = Outline {
+    xs: List.filled_by(8, at => 300.0 * F64(at) / 7.0),
+    top: levels.map(level => level.0),
+    bottom: levels.map(level => level.0 + level.1),
+  }
+
+  (y, height) = levels[step]
+  box = Rect { x: outline.xs[step], y, width: F64(across) / 10.0, height }
+  expect outline.contains(box)
+  expect corner(outline, box.width, box.height) is not none
+}
+
 // The most room at any of the places that are a quarter apart, by looking at each such point under
 // the label. The samples are among those points.
 fn room_by_scanning(outline: Outline, quarters: Int) -> F64 {
