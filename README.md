@@ -80,10 +80,11 @@ ordinary input never is. The swaps come to an end.
 These proofs are about calls that return or fail. They don't rule out a panic.
 
 ## What's checked on every call
-A label's box is returned only if it passes a check that it lies inside its band. That check is
-proved: a box that passes is within the band's two ends, and between its edges at every x across
-the box, whether or not there's a sample there. Between samples, an edge is the straight line as
-floats work it out, which can be a rounding error from the exact one.
+A label's box is returned only if it passes a check that it lies inside its band. Only a bug could
+make it fail, so the call would then panic. That check is proved: a box that passes is within the
+band's two ends, and between its edges at every x across the box, whether or not there's a sample
+there. Between samples, an edge is the straight line as floats work it out, which can be a rounding
+error from the exact one.
 
 ## What's only tested
 - That thickness follows `layout.scale` for input that isn't ordinary, such as all zeros, or the

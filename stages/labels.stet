@@ -4,6 +4,8 @@
 // point of the top edge to the highest point of the bottom one. That changes along straight lines,
 // so the most room is at a place where it bends, and only those places are tried. The time taken is
 // in proportion to the number of samples, however wide the label is.
+//
+// A label may have nothing to spare, so the window has to round just as `Outline.contains` does.
 
 import ./geometry { Extent, Outline, Rect, edge_at }
 
@@ -13,10 +15,10 @@ pub fn place(outline: Outline, size: Extent) -> Rect? {
     outline.contains(box) and identical((box.width, box.height), (size.width, size.height))
   }
 
-  gap = try widest_gap(outline, size.width)
-  y = gap.ceiling + (gap.room() - size.height) / 2.0
-  box = Rect { x: gap.left, y, width: size.width, height: size.height }
-  if outline.contains(box) { box } else { none }
+  gap = try best_gap(outline, size)
+  box = Rect { x: gap.left, y: gap.top_for(size.height), width: size.width, height: size.height }
+  if not outline.contains(box) { panic("a box that's within a gap is within the band") }
+  box
 }
 
 // What's clear all across a window that starts at left. The room is negative if nothing is.
@@ -24,25 +26,37 @@ data Gap { left: F64, ceiling: F64, floor: F64 }
 
 fn Gap.room(self) -> F64 { @floor - @ceiling }
 
+fn Gap.holds(self, height: F64) -> Bool { @ceiling + height <= @floor }
+
+// Centers a label that the gap holds, unless rounding would then push it through an edge.
+fn Gap.top_for(self, height: F64) -> F64 {
+  centered = @ceiling + (@room() - height) / 2.0
+  if @ceiling <= centered and centered + height <= @floor { centered } else { @ceiling }
+}
+
 // Of gaps with the same room, the one nearer the middle of the canvas is better.
 fn Gap.is_better(self, other: Gap, middle: F64) -> Bool {
   if @room() != other.room() { return @room() > other.room() }
   (@left - middle).abs() < (other.left - middle).abs()
 }
 
-fn widest_gap(outline: Outline, width: F64) -> Gap? {
-  xs = outline.xs
-  last_left = try last_start(xs[xs.size - 1], width)
+// The best of the gaps that hold the label.
+fn best_gap(outline: Outline, size: Extent) -> Gap? {
+  last_left = last_start(outline.xs[outline.xs.size - 1], size.width)
+  if last_left < 0.0 { return none }
   middle = last_left / 2.0
 
-  var window = Window { width }, from = 0.0
+  var window = Window { width: size.width }, from = 0.0
   window.slide_to(outline, from)
-  var best = window.gap(outline, from)
+  first = window.gap(outline, from)
+  var best: Gap? = if first.holds(size.height) { first } else { none }
   loop {
-    to = min(window.next_stop(xs), last_left)
+    to = window.next_stop(outline.xs)
     window.each_bend(outline, from, to, middle, left => {
       gap = window.gap(outline, left)
-      if gap.is_better(best, middle) { best = gap }
+      if not gap.holds(size.height) { return }
+      if best is some(other) and not gap.is_better(other, middle) { return }
+      best = gap
     })
 
     if to >= last_left { return best }
@@ -51,11 +65,10 @@ fn widest_gap(outline: Outline, width: F64) -> Gap? {
   }
 }
 
-// The furthest right that a label can start, allowing for the rounding of start + width.
-fn last_start(end: F64, width: F64) -> F64? {
-  if width > end { return none }
+// Where a label starts if it's to reach end and not pass it, once start + width is rounded.
+fn last_start(end: F64, width: F64) -> F64 {
   start = end - width
-  if start + width > end { start.nextafter(0.0) } else { start }
+  if start + width > end { start.nextafter(-F64.infinity()) } else { start }
 }
 
 type Window {
@@ -68,7 +81,7 @@ type Window {
 
 fn Window.slide_to(edit self, outline: Outline, left: F64) {
   last_step = outline.xs.size - 2
-  while @right_step < last_step and outline.xs[@right_step + 1] - @width <= left {
+  while @right_step < last_step and last_start(outline.xs[@right_step + 1], @width) <= left {
     @right_step += 1
     @tops.add(@right_step, outline.top[@right_step])
     @negated_bottoms.add(@right_step, -outline.bottom[@right_step])
@@ -83,7 +96,7 @@ fn Window.slide_to(edit self, outline: Outline, left: F64) {
 
 // Where the window starts when one of its sides next reaches a sample.
 fn Window.next_stop(self, xs: [F64]) -> F64 {
-  min(xs[@left_step + 1], xs[@right_step + 1] - @width)
+  min(xs[@left_step + 1], last_start(xs[@right_step + 1], @width))
 }
 
 // Where an edge crosses the window's left and right sides.
@@ -101,11 +114,10 @@ fn Window.gap(self, outline: Outline, left: F64) -> Gap {
   }
 }
 
-// Visits each place between two stops where the best gap could be. Each edge limits the gap at the
-// left side, at the right side or at a sample between them, and the room bends where one of those
-// three takes over from another.
+// Visits each place where the best gap could be, after one stop and up to the next. Each edge
+// limits the gap at the left side, at the right side or at a sample between them, and the room
+// bends where one of those three takes over from another.
 fn Window.each_bend(self, outline: Outline, from: F64, to: F64, middle: F64, visit: fn(F64)) {
-  visit(from)
   visit(to)
   if from < middle < to { visit(middle) }
 
@@ -121,7 +133,8 @@ fn Window.each_bend(self, outline: Outline, from: F64, to: F64, middle: F64, vis
       (start.1 - inner, end.1 - inner),
     ] {
       if before < 0.0 < after or after < 0.0 < before {
-        visit(min(from + (to - from) * (before / (before - after)), to))
+        bend = from + (to - from) * (before / (before - after))
+        if from < bend < to { visit(bend) }
       }
     }
   }
