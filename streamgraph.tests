@@ -341,6 +341,13 @@ test "stripes that are exactly as high as their labels all get them" {
   expect layout.bands.count(band => band.label is not none) == 11
 }
 
+test "a steady band's label is in the middle, though the band has moved" {
+  jump = Series { name: "jump", values: List.filled(2, 1.0) + List.filled(9, 4.0) }
+  label = Extent { width: 20.0, height: 1.0 }
+  layout = lay_out([Series { name: "steady", values: List.filled(11, 1.0), label }, jump], canvas)
+  expect layout.bands.filter_map(band => band.label?.x) == [140.0]
+}
+
 test "the shared band has no label unless it's given a size" {
   series = [one("a", [1.0, 1.0]), one("b", [1.0, 1.0])]
   expect lay_out(series, canvas, Options { max_bands: 1 }).bands[0].label is none
