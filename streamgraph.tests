@@ -348,6 +348,18 @@ test "a steady band's label is in the middle, though the band has moved" {
   expect layout.bands.filter_map(band => band.label?.x) == [140.0]
 }
 
+test "if the data repeats, each label is in the cycle at the middle" (cycles: [[Level; 3]; 3]) {
+  label = Extent { width: 5.0, height: 1.0 }
+  series = cycles.map(cycle => {
+    Series { name: "any", values: List.filled_by(7 * 3 + 1, at => F64(cycle[at % 3])), label }
+  })
+
+  half_cycle = canvas.width / 7.0 / 2.0
+  for box in lay_out(series, canvas).bands.filter_map(band => band.label) {
+    expect (box.x + box.width / 2.0).is_near(canvas.width / 2.0, half_cycle + 1e-9)
+  }
+}
+
 test "the shared band has no label unless it's given a size" {
   series = [one("a", [1.0, 1.0]), one("b", [1.0, 1.0])]
   expect lay_out(series, canvas, Options { max_bands: 1 }).bands[0].label is none
