@@ -24,6 +24,7 @@
 - The shared band is ordered like any other, so it may lie in the middle.
 - A band is calm if the sum of its squared changes is small, whatever its thickness.
 - A label that has equal room in several places goes in the one nearest the middle of the canvas.
+  Room that's within a millionth of the most counts as equal.
 - Room is judged on the outline as it's returned, and a label is never let out by a rounding error.
   So one with nothing to spare is left out if its band is drawn that much too thin, and may be if
   it would have to touch a sloping edge.

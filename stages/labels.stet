@@ -9,6 +9,10 @@
 
 import ./geometry { Extent, Outline, Rect, edge_at }
 
+// A gap that has this share of another's room counts as having as much. Equal rooms seldom come out
+// exactly equal, since the edges have been rounded to whole units and then to floats.
+const as_much_room = 1.0 - 1e-6
+
 // Returns the label's box, or none if the band has no room for it anywhere.
 pub fn place(outline: Outline, size: Extent) -> Rect? {
   claim if result is some(box) {
@@ -34,32 +38,32 @@ fn Gap.top_for(self, height: F64) -> F64 {
   if @ceiling <= centered and centered + height <= @floor { centered } else { @ceiling }
 }
 
-// Of gaps with the same room, the one nearer the middle of the canvas is better.
-fn Gap.is_better(self, other: Gap, middle: F64) -> Bool {
-  if @room() != other.room() { return @room() > other.room() }
-  (@left - middle).abs() < (other.left - middle).abs()
+// Of the gaps that hold the label and have the most room, the one nearest the middle of the canvas.
+fn best_gap(outline: Outline, size: Extent) -> Gap? {
+  middle = (outline.xs[outline.xs.size - 1] - size.width) / 2.0
+  var roomiest = List<Gap>(), enough = 0.0
+  each_gap(outline, size.width, middle, gap => {
+    if gap.holds(size.height) and gap.room() >= enough {
+      enough = max(enough, as_much_room * gap.room())
+      roomiest.push(gap)
+    }
+  })
+
+  roomiest.retain(gap => gap.room() >= enough)
+  roomiest.min_by(gap => (gap.left - middle).abs())
 }
 
-// The best of the gaps that hold the label.
-fn best_gap(outline: Outline, size: Extent) -> Gap? {
-  last_left = last_start(outline.xs[outline.xs.size - 1], size.width)
-  if last_left < 0.0 { return none }
-  middle = last_left / 2.0
+// Visits each gap that could be the best.
+fn each_gap(outline: Outline, width: F64, middle: F64, visit: fn(Gap)) {
+  last_left = last_start(outline.xs[outline.xs.size - 1], width)
+  if last_left < 0.0 { return }
 
-  var window = Window { width: size.width }, from = 0.0
+  var window = Window { width }, from = 0.0
   window.slide_to(outline, from)
-  first = window.gap(outline, from)
-  var best: Gap? = if first.holds(size.height) { first } else { none }
-  loop {
+  visit(window.gap(outline, from))
+  while from < last_left {
     to = window.next_stop(outline.xs)
-    window.each_bend(outline, from, to, middle, left => {
-      gap = window.gap(outline, left)
-      if not gap.holds(size.height) { return }
-      if best is some(other) and not gap.is_better(other, middle) { return }
-      best = gap
-    })
-
-    if to >= last_left { return best }
+    window.each_bend(outline, from, to, middle, left => visit(window.gap(outline, left)))
     from = to
     window.slide_to(outline, from)
   }
