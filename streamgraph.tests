@@ -403,6 +403,16 @@ test "the largest and smallest canvases are drawn on" {
   expect layout.bands[0].label is not none
 }
 
+test "a label goes where there's most room on the tallest canvas too" {
+  label = Extent { width: 100.0, height: 1.0 }
+  series = [
+    Series { name: "spike", values: [0.0, 0.0, 6.0, 0.0], label },
+    Series { name: "late", values: [0.0, 0.0, 0.0, 2.0] },
+  ]
+  layout = lay_out(series, Extent { ..canvas, height: each(100.0, F64.max_value()) })
+  expect layout.bands.filter_map(band => band.label.map(box => box.x.round())) == [146.0]
+}
+
 fn reason(problem: Problem) -> Text { "{problem}" }
 
 test reason {
