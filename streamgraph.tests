@@ -413,6 +413,21 @@ test "a label goes where there's most room on the tallest canvas too" {
   expect layout.bands.filter_map(band => band.label.map(box => box.x.round())) == [146.0]
 }
 
+test "the canvas's height doesn't change where along its band a label goes" (
+  rows: [[Level; 4]; 2],
+) {
+  // Heights that are a power of two apart are rounded alike.
+  heights = [F64.max_value().ldexp(-1014), F64.max_value().ldexp(each(0, -500, -1500, -1900))]
+  places = heights.map(height => {
+    label = Extent { width: 100.0, height: height / 8.0 }
+    series =
+      rows.map(row => Series { name: "any", values: row.map(level => F64(2 * level)), label })
+    lay_out(series, Extent { ..canvas, height }).bands.map(band => band.label?.x)
+  })
+
+  expect places[0] == places[1]
+}
+
 fn reason(problem: Problem) -> Text { "{problem}" }
 
 test reason {
