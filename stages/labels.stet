@@ -137,7 +137,8 @@ fn Window.each_bend(self, outline: Outline, from: F64, to: F64, middle: F64, vis
       (start.1 - inner, end.1 - inner),
     ] {
       if before < 0.0 < after or after < 0.0 < before {
-        bend = from + (to - from) * (before / (before - after))
+        // This takes their ratio, since their difference could overflow.
+        bend = from + (to - from) / (1.0 - after / before)
         if from < bend < to { visit(bend) }
       }
     }
