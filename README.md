@@ -73,6 +73,7 @@ Of *ordinary* input, which is at most 10,000 series whose highest value is from 
 canvas whose height is from 1e-9 to 1e9:
 - At every sample, a band's thickness on the canvas is its value times `layout.scale`, to within a
   billionth of the canvas's height for each series in the band.
+- The stream touches the canvas's top and its bottom, though not always at the same sample.
 
 Input that can't be drawn is refused. Other input is only ever refused as `out_of_scale`, and
 ordinary input never is. The swaps come to an end.
@@ -87,10 +88,10 @@ there. Between samples, an edge is the straight line as floats work it out, whic
 error from the exact one.
 
 ## What's only tested
-- That thickness follows `layout.scale` for input that isn't ordinary, such as all zeros, or the
-  largest and smallest floats.
+- Thickness, and filling the canvas, for input that isn't ordinary, such as the largest and smallest
+  floats. That all zeros give lines across the middle.
 - That the reported wobbles are in the terms given above, as a share of the greatest thickness.
-- That the samples are evenly spaced, and that the stream touches the canvas's top and bottom.
+- That the samples are evenly spaced.
 - That a band with room for its label gets one, by comparing with a scan along the band, and where
   in the band it goes.
 - Which series are folded, by comparing with a plain version, and the options' defaults.

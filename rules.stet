@@ -72,6 +72,12 @@ spec fn folds_the_thinnest(bands: [Band], series: [Series]) -> Bool {
   }
 }
 
+spec fn fills_height(bands: [Band], canvas: Extent) -> Bool {
+  bands.size > 0
+    and (any y in bands[0].outline.top { y == 0.0 })
+    and any y in bands[bands.size - 1].outline.bottom { y == canvas.height }
+}
+
 spec fn has_label_inside(band: Band) -> Bool {
   if band.label is some(box) { band.outline.encloses(box) } else { true }
 }

@@ -132,6 +132,9 @@ pub fn lay_out(series: [Series], canvas: Extent, options: Options = Options {}) 
     every band in result.bands { band.outline.is_on(canvas) }
   }
 
+  // The stream reaches the canvas's top and its bottom, so the scale isn't needlessly small.
+  claim if succeeds and is_ordinary(series, canvas) { fills_height(result.bands, canvas) }
+
   // A label never leaves its band.
   claim if succeeds {
     every band in result.bands { has_label_inside(band) }
@@ -183,12 +186,14 @@ pub fn lay_out(series: [Series], canvas: Extent, options: Options = Options {}) 
     wobble_as_given: yardstick.typical_movement(before),
   }
 
+  prove holders(ordered, 0) == 1
   prove working.is_drawn_as(layout.bands, samples - 1)
   prove working.is_improvement(samples - 1)
   prove working.is_reported_in(layout, yardstick, samples - 1)
   prove working.explains(layout, series)
   proof if is_ordinary(series, canvas) {
     bands_are_to_scale(working, layout.bands, series, scale, canvas)
+    bands_fill_height(working, layout.bands, samples - 1, canvas)
   }
 
   layout

@@ -11,6 +11,10 @@ fn expect_rules(series: [Series], size: Extent, layout: Layout) {
   expect layout.bands.flat_map(band => band.series).sorted() == List.filled_by(series.size, k => k)
   expect layout.wobble <= layout.wobble_as_given
   expect (layout.wobble - wobble_on_canvas(layout, size)).abs() <= 1e-8
+  if series.any(given => given.values.any(value => value > 0.0)) {
+    expect layout.bands[0].outline.top.has(0.0)
+    expect layout.bands[layout.bands.size - 1].outline.bottom.has(size.height)
+  }
 
   for k, band in layout.bands {
     Outline { xs, top, bottom } = band.outline
@@ -107,10 +111,7 @@ test "ordinary series keep the rules, and fill the canvas" (first: [u8; 5], rest
   var series = [one("first", first.map(n => F64(n) / 10.0 + 0.1))].list()
   for row in rest { series.push(one("another", row.map(n => F64(n) / 10.0))) }
 
-  layout = lay_out(series, canvas)
-  expect_rules(series, canvas, layout)
-  expect layout.bands[0].outline.top.has(0.0)
-  expect layout.bands[layout.bands.size - 1].outline.bottom.has(100.0)
+  expect_rules(series, canvas, lay_out(series, canvas))
 }
 
 test "any floats at all are refused, or else keep the rules" (rows: List<[F64; 3]>, size: Extent) {

@@ -23,6 +23,16 @@ proof fn edge_is_total(edges: [List<Int>], layers: [Layer], steps: Int, k: Int, 
   if k > 0 { edge_is_total(edges, layers, steps, k - 1, sample) }
 }
 
+proof fn bands_fill_height(working: Working, bands: [Band], steps: Int, canvas: Extent) {
+  require working.is_drawn_as(bands, steps) and working.view.is_reached_by(working.edges)
+  require bands.size > 0 and working.view.span > 0
+  require is_usable_length(canvas.height) and identical(working.view.height, canvas.height)
+
+  claim fills_height(bands, canvas)
+
+  projection.ends_are_exact(working.view)
+}
+
 proof fn bands_are_to_scale(
   working: Working,
   bands: [Band],

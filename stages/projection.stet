@@ -12,7 +12,7 @@ pub data Projection { low: Int, span: Int, height: F64 }
 
 pub fn Projection.fitting(edges: [List<Int>], height: F64) -> Projection {
   claim identical(result.height, height)
-  claim if is_stacked(edges) { result.covers(edges) }
+  claim if is_stacked(edges) { result.covers(edges) and result.is_reached_by(edges) }
 
   low = edges[0].min() else panic("there's at least one sample")
   high = edges[edges.size - 1].max() else panic("there's at least one sample")
@@ -101,6 +101,12 @@ pub spec fn Projection.covers(self, edges: [List<Int>]) -> Bool {
   every edge in edges {
     every position in edge { @low <= position <= @low + @span }
   }
+}
+
+pub spec fn Projection.is_reached_by(self, edges: [List<Int>]) -> Bool {
+  edges.size > 0
+    and (any position in edges[0] { position == @low })
+    and any position in edges[edges.size - 1] { position == @low + @span }
 }
 
 // The sizes for which rounding errors are bounded by proof.

@@ -11,6 +11,13 @@ proof fn keeps_order(view: Projection, upper: Int, lower: Int) {
   }
 }
 
+pub proof fn ends_are_exact(view: Projection) {
+  require is_usable_length(view.height) and view.span > 0
+  claim view.y_for(view.low) == 0.0 and view.y_for(view.low + view.span) == view.height
+
+  parts_keep_order(view.height, 0, view.span, view.span)
+}
+
 proof fn parts_keep_order(length: F64, less: Int, more: Int, whole: Int) {
   require is_usable_length(length) and 0 <= less <= more <= whole and whole > 0
   claim 0.0 <= part_of(length, less, whole) <= part_of(length, more, whole) <= length
