@@ -60,6 +60,8 @@ These are `lay_out`'s claims, in streamgraph.stet. The words that they use are i
 Of every layout that it returns:
 - Every series is in exactly one band. A band has its own series' name, and its label has that
   series' size. The shared band has the ones in the options.
+- There are no more than `max_bands` bands, and no folded series has a higher peak than one that
+  keeps its own band.
 - Each band's bottom edge is identical to the next one's top edge.
 - Each band runs from the canvas's left side to its right, stays on it, and is never upside down.
 - `layout.wobble` is never more than `layout.wobble_as_given`.
@@ -94,7 +96,8 @@ error from the exact one.
 - That the samples are evenly spaced.
 - That a band with room for its label gets one, by comparing with a scan along the band, and where
   in the band it goes.
-- Which series are folded, by comparing with a plain version, and the options' defaults.
+- How many series are folded, and so all that `thin_share` does, by comparing with a plain version.
+  The options' defaults.
 - How calm is judged, and that calm bands start in the middle.
 - Which reason a refusal gives.
 - That nothing overflows or panics, and that the search for a label's place comes to an end.

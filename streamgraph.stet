@@ -106,6 +106,9 @@ pub fn lay_out(series: [Series], canvas: Extent, options: Options = Options {}) 
   // It's the thinnest series that are folded, by the caller's own numbers.
   claim if succeeds { folds_the_thinnest(result.bands, series) }
 
+  // There are never more bands than the caller allows.
+  claim if succeeds and options.max_bands is some(limit) { result.bands.size <= limit }
+
   // At every sample, each band is as thick as its value on the one scale.
   claim if succeeds and is_ordinary(series, canvas) {
     every band in result.bands { is_to_scale(band, series, result.scale, canvas) }

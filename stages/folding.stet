@@ -21,7 +21,7 @@ pub fn fold(
   claim every layer in result { is_sum_of_series(layer, layers, samples) }
   claim every layer in result { layer.has_series_below(layers.size) }
   claim every sample in 0..samples { total_at(result, sample) == total_at(layers, sample) }
-  claim is_in_given_order(result)
+  claim is_in_given_order(result) and result.size <= max_bands
   claim every first in result {
     every second in result { is_fair(first.series, second.series, rows) }
   }
@@ -36,6 +36,7 @@ pub fn fold(
     invariant is_in_given_order(kept)
       and every one in kept { one.series.size == 1 and one.series[0] < at }
     invariant shared.series.size == is_folded[..at].count_of(true)
+    invariant kept.size + shared.series.size == at
     invariant (every one in kept { one.series[0] >= 0 and not is_folded[one.series[0]] })
       and every series in shared.series { 0 <= series < at and is_folded[series] }
     invariant every sample in 0..samples {
@@ -56,6 +57,7 @@ fn peak(row: [F64]) -> F64 { row.max() else panic("there's at least one sample")
 fn choose(peaks: [F64], thin_share: F64, max_bands: Int) -> List<Bool> {
   require peaks.all(own => own >= 0.0)
   claim result.size == peaks.size and result.count_of(true) != 1
+  claim peaks.size <= max_bands or peaks.size - result.count_of(true) < max_bands
   claim every i in 0..peaks.size {
     every j in 0..peaks.size {
       if result[i] and not result[j] { peaks[i] <= peaks[j] }
