@@ -366,6 +366,19 @@ test "the shared band has no label unless it's given a size" {
   expect lay_out(series, canvas, Options { max_bands: 1 }).bands[0].label is none
 }
 
+// These widths bring both of a label's sides to samples at once, or a rounding error apart.
+test "labels that span whole steps, or nearly, keep the rules" (
+  rows: [[Level; 8]; 2],
+  steps: Level,
+  down: Level,
+) {
+  span = canvas.width * (F64(steps) / 7.0)
+  width = each(span, span.nextafter(0.0), span.nextafter(F64.max_value()), span + 2e-14)
+  label = Extent { width, height: 5.0 * F64(down) }
+  series = rows.map(row => Series { name: "any", values: row.map(level => F64(level)), label })
+  expect_rules(series, canvas, lay_out(series, canvas))
+}
+
 test "a label's size can't be negative, or not finite" {
   bad = each(-1.0, F64.nan(), F64.infinity())
   size = each(Extent { width: bad, height: 1.0 }, Extent { width: 1.0, height: bad })
