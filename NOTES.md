@@ -5,6 +5,17 @@
   hold: the result wobbles no more than the order that the caller gave, and no more than the order
   with the calm bands in the middle. Where the two aims clash, less wobble wins, so a calm band can
   end up on the outside.
+- **Should a gain too small to see move a calm band outward?** Today any gain does, even one that's
+  only rounding. Series that are fixed shares of one total wobble the same in any order, so with
+  decimal values their order is arbitrary, and the calmest can be outermost. Ignoring such gains
+  would keep it in the middle, but `wobble` could then pass `wobble_as_given` by about a billionth.
+- **Should the baseline be pulled back toward the middle?** Today it takes the least wobble at each
+  step, so with seasonal data it can drift, which makes the whole stream thinner. Three series that
+  take turns at 4, 1 and 1 fill 60% of the height over 3 cycles, 39% over 10 and 20% over 30. Pulling
+  it back would give thicker bands and more labels, and more wobble.
+- **Should a band that's all zeros be left out of the ordering?** Today it's the calmest, so it
+  starts in the middle. Swapping with it gains nothing, so no band ever crosses it. On random data
+  that adds up to 3% to the wobble on average, and 57% at worst. It could go at the edge instead.
 - **Are the samples evenly spaced in time?** The spec gives no times, so they're taken to be.
 
 ## Rules that must always hold
@@ -28,8 +39,6 @@
 - Room is judged on the outline as it's returned, and a label is never let out by a rounding error.
   So one with nothing to spare is left out if its band is drawn that much too thin, and may be if
   it would have to touch a sloping edge.
-- The stream touches the top and the bottom of the canvas, though not always at the same sample.
-  The baseline isn't pulled back to the middle, so over hundreds of seasonal cycles it can drift,
-  which makes the stream thinner.
 - If every value is zero, the bands are lines across the middle of the canvas, and the scale is 1.
-- Values so far from the canvas's size that no float can hold the scale are refused.
+- Values so far from the canvas's size that no float can hold the scale are refused. So is a canvas
+  whose width or height is under about 2e-308.

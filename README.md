@@ -39,6 +39,7 @@ demo/main.stet draws thirty series as an SVG picture:
 - **Draw the edges as straight lines** between samples. A smoothed curve could cut into a label.
 - **A label** goes where its band has most height to spare, and may touch the edges, so include any
   margin in its size.
+- **The stream can drift** up or down over a few seasonal cycles. It's then drawn thinner, to fit.
 - **Wobble** is how far the middles of the bands move from one sample to the next, squared and
   weighted by thickness. `layout.wobble` and `layout.wobble_as_given` report its root mean square,
   as a share of the stream's greatest thickness, after reordering and before.
@@ -52,7 +53,7 @@ demo/main.stet draws thirty series as an SVG picture:
 | `shared_name` | "Other" | Names the shared band. |
 | `shared_label` | none | The size of the shared band's label. Without it, that band gets no label. |
 
-Sixty series of 1,000 samples take about 20 ms, and of 100,000 samples about 2 s.
+Sixty series of 1,000 samples take about 20 ms, and of 100,000 samples about 3 s.
 
 ## What's proved
 These are `lay_out`'s claims, in streamgraph.stet. The words that they use are in rules.stet.
@@ -93,6 +94,7 @@ error from the exact one.
 - Thickness, and filling the canvas, for input that isn't ordinary, such as the largest and smallest
   floats. That all zeros give lines across the middle.
 - That the reported wobbles are in the terms given above, as a share of the greatest thickness.
+  The proofs allow any yardstick, even one that would make both 0.
 - That the samples are evenly spaced.
 - That a band with room for its label gets one, by comparing with a scan along the band, and where
   in the band it goes.
