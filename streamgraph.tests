@@ -271,6 +271,85 @@ test "the series that fold are those that a plain version folds" (
   expect_rules(series, canvas, lay_out(series, canvas, options))
 }
 
+const abc: List<Series> = [one("A", [5.0, 1.0]), one("B", [6.0, 1.0]), one("C", [1.0, 5.0])]
+
+fn zeros(name: Str) -> Series { one(name, [0.0, 0.0]) }
+
+// The bands' names from the top, and the wobble.
+fn summary(series: [Series], options: Options = Options {}) -> Text {
+  layout = lay_out(series, canvas, options)
+  expect_rules(series, canvas, layout)
+  "{layout.bands.map(band => band.name).join(" ")}: {layout.wobble.to_fixed(4)}"
+}
+
+fn drawing(bands: [Band]) -> List<(Text, Outline, Rect?)> {
+  bands.map(band => (band.name, band.outline, band.label))
+}
+
+test "a series of zeros lies along the bottom, and leaves the others as they were" {
+  expect summary(abc) == "A C B: 0.0201"
+  expect summary(abc + [zeros("D")]) == "A C B D: 0.0201"
+
+  layout = lay_out(abc + [zeros("D")], canvas)
+  expect drawing(layout.bands[..3]) == drawing(lay_out(abc, canvas).bands)
+  expect layout.scale.is_near(100.0 / 12.0, 1e-12)
+  expect layout.wobble_as_given.to_fixed(4) == "0.1841"
+
+  (edge, empty) = (layout.bands[2].outline.bottom, layout.bands[3])
+  expect edge.map(y => y.to_fixed(3)) == ["100.000", "76.535"]
+  expect empty.outline.top == edge and empty.outline.bottom == edge and empty.label is none
+}
+
+test "a series of zeros gives the same picture if it comes first" {
+  bands = lay_out([zeros("D")].list() + abc, canvas).bands
+  expect bands.map(band => band.series) == [[1], [3], [2], [0]]
+  expect drawing(bands) == drawing(lay_out(abc + [zeros("D")], canvas).bands)
+}
+
+test "empty bands are in the order given" {
+  series = [zeros("D")].list() + abc + [zeros("E")]
+  expect summary(series, Options { thin_share: 0.0 }) == "A C B D E: 0.0201"
+}
+
+test "a shared band of nothing but zeros is empty" {
+  series = abc + [zeros("D"), zeros("E")]
+  expect summary(series) == "A C B Other: 0.0201"
+  expect folded(series) == [3, 4]
+}
+
+test "a shared band that holds anything is ordered like any other" {
+  series = abc + [zeros("D"), one("E", [0.1, 0.1])]
+  expect summary(series) == "B C Other A: 0.0250"
+  expect folded(series) == [3, 4]
+}
+
+test "a band that's zero at only some samples isn't empty" {
+  series = [one("A", [5.0, 0.0]), one("B", [6.0, 0.0]), one("C", [0.0, 5.0]), zeros("D")]
+  expect summary(series) == "A C B D: 0.0220"
+}
+
+test "an empty band doesn't spoil the order over three samples" {
+  series = [
+    one("A", [1.0, 5.0, 5.0]),
+    one("B", [5.0, 1.0, 1.0]),
+    one("C", [6.0, 2.0, 1.0]),
+    one("D", [0.0, 0.0, 0.0]),
+  ]
+
+  expect summary(series) == "B A C D: 0.0109"
+}
+
+test "if every band is empty, they keep the order given" {
+  series = [zeros("A"), zeros("B"), zeros("C")]
+  expect summary(series) == "A B C: 0.0000"
+
+  layout = lay_out(series, canvas)
+  expect (layout.scale, layout.wobble, layout.wobble_as_given) == (1.0, 0.0, 0.0)
+  for band in layout.bands {
+    expect band.outline.top == [50.0, 50.0] and band.outline.bottom == [50.0, 50.0]
+  }
+}
+
 type Percent = Int where 1 <= it <= 100
 
 // The float that a caller gets by writing these digits and this power of ten.
