@@ -72,6 +72,21 @@ spec fn folds_the_thinnest(bands: [Band], series: [Series]) -> Bool {
   }
 }
 
+// Only an empty band ever follows an empty one. They're in the order given, with a shared one last.
+spec fn has_empty_last(bands: [Band], series: [Series]) -> Bool {
+  every k in 1..bands.size {
+    if is_empty(bands[k - 1], series) {
+      is_empty(bands[k], series) and folding.comes_before(bands[k - 1].series, bands[k].series)
+    }
+  }
+}
+
+spec fn is_empty(band: Band, series: [Series]) -> Bool {
+  every at in band.series {
+    0 <= at < series.size and every value in series[at].values { value == 0.0 }
+  }
+}
+
 spec fn fills_height(bands: [Band], canvas: Extent) -> Bool {
   bands.size > 0
     and (any y in bands[0].outline.top { y == 0.0 })

@@ -121,6 +121,9 @@ pub fn lay_out(series: [Series], canvas: Extent, options: Options = Options {}) 
     }
   }
 
+  // Empty bands come after all the others, so they never keep two of those from trading places.
+  claim if succeeds { has_empty_last(result.bands, series) }
+
   // Reordering never increases the wobble that's reported.
   claim if succeeds { 0.0 <= result.wobble <= result.wobble_as_given }
 

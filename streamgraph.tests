@@ -350,6 +350,37 @@ test "if every band is empty, they keep the order given" {
   }
 }
 
+// Each none is a series of zeros.
+type Gappy = List<[Level; 3]?> where 1 <= it.size <= 9
+
+test "empty bands come last, and the others are drawn just as they are without them" (
+  rows: Gappy,
+  eighths: Level,
+  max_bands: Limit?,
+) {
+  (unit, zero) = each((1.0, 0.0), (0.1, -0.0), (1e-200, 0.0))
+  series = List.filled_by(rows.size, at => {
+    one("series {at}", (rows[at] else [0; 3]).map(n => if n == 0 { zero } else { F64(n) * unit }))
+  })
+
+  options = Options { thin_share: F64(eighths) / 8.0, max_bands, shared_label: small }
+  layout = lay_out(series, canvas, options)
+  expect_rules(series, canvas, layout)
+
+  empty = layout.bands
+    .filter(band => band.series.all(at => series[at].values == [0.0, 0.0, 0.0]))
+    .sorted_by(band => (band.is_shared(), band.series[0]))
+  others = layout.bands[..layout.bands.size - empty.size]
+  expect layout.bands[others.size..] == empty
+  expect empty.all(band => band.outline.top == band.outline.bottom)
+  if others.is_empty() { return }
+
+  kept = others.flat_map(band => band.series).sorted()
+  without = lay_out(kept.map(at => series[at]), canvas, options)
+  renumbered = without.bands.map(band => Band { ..band, series: band.series.map(at => kept[at]) })
+  expect Layout { ..layout, bands: others } == Layout { ..without, bands: renumbered }
+}
+
 type Percent = Int where 1 <= it <= 100
 
 // The float that a caller gets by writing these digits and this power of ten.

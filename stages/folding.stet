@@ -103,11 +103,12 @@ fn absorb(edit shared: Layer, layer: Layer, samples: Size) {
 
 // The series that have layers of their own are in the caller's order, and a shared layer is last.
 pub spec fn is_in_given_order(layers: [Layer]) -> Bool {
-  every k in 1..layers.size {
-    layers[k - 1].series.size == 1
-      and (layers[k].series.size > 1
-        or (layers[k].series.size == 1 and layers[k - 1].series[0] < layers[k].series[0]))
-  }
+  every k in 1..layers.size { comes_before(layers[k - 1].series, layers[k].series) }
+}
+
+// Takes the series of two layers.
+pub spec fn comes_before(first: [Int], second: [Int]) -> Bool {
+  first.size == 1 and (second.size > 1 or (second.size == 1 and first[0] < second[0]))
 }
 
 // Takes the series of two layers. If the first is shared and the second isn't, nothing in the first
