@@ -13,26 +13,29 @@
   step, so with seasonal data it can drift, which makes the whole stream thinner. Three series that
   take turns at 4, 1 and 1 fill 60% of the height over 3 cycles, 39% over 10 and 20% over 30. Pulling
   it back would give thicker bands and more labels, and more wobble.
-- **Should a band that's all zeros be left out of the ordering?** Today it's the calmest, so it
-  starts in the middle. Swapping with it gains nothing, so no band ever crosses it. On random data
-  that adds up to 3% to the wobble on average, and 57% at worst. It could go at the edge instead.
 - **Are the samples evenly spaced in time?** The spec gives no times, so they're taken to be.
 
 ## Rules that must always hold
 1. A band is as thick as its value at every sample, on one scale that all the bands share.
 2. Neighboring bands meet exactly, with no gap and no overlap.
-3. Each of my series is in exactly one band. None is lost, and none is counted twice.
+3. Each of my series is in exactly one band, even if it's all zeros. None is lost, and none is
+   counted twice.
 4. Reordering never makes my graph wobble more.
 5. A label never leaves its band, and a band that has room for its label gets one.
 6. Nothing is drawn outside my canvas.
 7. Data that can't be drawn is refused with a reason, and never drawn wrongly.
+8. A band that's empty never changes how the other bands are drawn, wherever its series were in my
+   list.
 
 ## Other rules that a user would notice
 - A lone thin series keeps its own band, since folding it would save nothing and lose its name.
 - Of series with equal peaks, the later ones are folded first.
 - A peak that's exactly at `thin_share`, such as 0.6 beside 30, isn't thin. To allow for rounding,
   nor is one that falls short of it by about one part in 1e15 or less.
-- The shared band is ordered like any other, so it may lie in the middle.
+- A series of zeros can be folded like any other, and an empty band counts toward `max_bands`.
+- A shared band that holds anything is ordered like any other, so it may lie in the middle.
+- Only zeros make a band empty. One whose values are too small to draw, under about a billionth of
+  the stream, is ordered with the rest, and no swap carries a band across it.
 - A band is calm if the sum of its squared changes is small, whatever its thickness.
 - A label that has equal room in several places goes in the one nearest the middle of the canvas.
   Room that's within a millionth of the most counts as equal.

@@ -36,6 +36,9 @@ demo/main.stet draws thirty series as an SVG picture:
   be finite and not negative. Otherwise `lay_out` fails with a `Problem` that says what's wrong.
 - **The canvas** has its origin at the top left, and `layout.bands` runs from top to bottom. A band
   is `layout.scale` times its value thick, and `band.series` says which series it shows.
+- **A band is empty** if all the values of all its series are zero. Empty bands come last, as lines
+  along the stream's bottom edge, in the order given and with a shared one last. The other bands,
+  the scale and both wobbles are exactly what they'd be without them.
 - **Draw the edges as straight lines** between samples. A smoothed curve could cut into a label.
 - **A label** goes where its band has most height to spare, and may touch the edges, so include any
   margin in its size.
@@ -63,6 +66,7 @@ Of every layout that it returns:
   series' size. The shared band has the ones in the options.
 - There are no more than `max_bands` bands, and no folded series has a higher peak than one that
   keeps its own band.
+- Empty bands come after all the others, in the order given, with a shared one last.
 - Each band's bottom edge is identical to the next one's top edge.
 - Each band runs from the canvas's left side to its right, stays on it, and is never upside down.
 - `layout.wobble` is never more than `layout.wobble_as_given`.
@@ -95,6 +99,8 @@ error from the exact one.
   floats. That all zeros give lines across the middle.
 - That the reported wobbles are in the terms given above, as a share of the greatest thickness.
   The proofs allow any yardstick, even one that would make both 0.
+- That the rest of the layout is exactly what it would be without the empty bands, by comparing the
+  two.
 - That the samples are evenly spaced.
 - That a band with room for its label gets one, by comparing with a scan along the band, and where
   in the band it goes.

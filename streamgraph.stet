@@ -2,12 +2,12 @@
 
 pub module
 
-part rules, proofs/thickness
+part rules, proofs/empty, proofs/thickness
 
 import ./stages/folding
 import ./stages/geometry
 import ./stages/labels
-import ./stages/layers { Layer, holders, total_at }
+import ./stages/layers { Layer, are_zeros, holders, total_at }
 import ./stages/movement { Yardstick }
 import ./stages/order
 import ./stages/powers
@@ -161,7 +161,13 @@ pub fn lay_out(series: [Series], canvas: Extent, options: Options = Options {}) 
   singles = units.to_layers(rows, exponent)
   max_bands = options.max_bands else series.size
   given = folding.fold(singles, rows, samples, options.thin_share, max_bands)
-  ordered = order.arrange(given, samples - 1)
+  prove every layer in given {
+    if are_zeros(layer.series, rows) { layer.is_flat(samples - 1) }
+  } by {
+    if are_zeros(layer.series, rows) { empty_is_flat(layer, singles, rows, exponent, samples) }
+  }
+
+  ordered = order.arrange(given, rows, samples - 1)
 
   edges = stack.edges_of(ordered, samples - 1)
   view = Projection.fitting(edges, canvas.height)
@@ -192,6 +198,7 @@ pub fn lay_out(series: [Series], canvas: Extent, options: Options = Options {}) 
     wobble_as_given: yardstick.typical_movement(before),
   }
 
+  proof empty_bands_are_last(layout.bands, ordered, series)
   prove holders(ordered, 0) == 1
   prove working.is_drawn_as(layout.bands, samples - 1)
   prove working.is_improvement(samples - 1)

@@ -350,6 +350,11 @@ test "if every band is empty, they keep the order given" {
   }
 }
 
+test "a band isn't empty just because it's too thin to draw" {
+  series = [zeros("zeros"), one("speck", [0.0, 1e-15]), one("river", [1.0, 1.0])]
+  expect summary(series, Options { thin_share: 0.0 }) == "speck river zeros: 0.0000"
+}
+
 // Each none is a series of zeros.
 type Gappy = List<[Level; 3]?> where 1 <= it.size <= 9
 

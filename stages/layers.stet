@@ -13,6 +13,25 @@ pub fn Layer.weight(self, step: Int) -> Int { @thickness[step] + @thickness[step
 
 pub fn Layer.growth(self, step: Int) -> Int { @thickness[step + 1] - @thickness[step] }
 
+// Whether all the values of all its series are zero. Having no thickness isn't enough, since values
+// that are rounded to nothing can still change the unit, and so how the others are rounded.
+pub fn Layer.is_empty(self, rows: [List<F64>]) -> Bool {
+  claim result == are_zeros(@series, rows)
+
+  @series.all(at => rows[at].all(value => value == 0.0))
+}
+
+pub spec fn are_zeros(series: [Int], rows: [List<F64>]) -> Bool {
+  every at in series {
+    0 <= at < rows.size and every value in rows[at] { value == 0.0 }
+  }
+}
+
+// It has no thickness at any sample.
+pub spec fn Layer.is_flat(self, steps: Int) -> Bool {
+  every sample in 0..=steps { @at(sample) == 0 }
+}
+
 // A layer's thickness, for claims, which need an answer for any sample.
 pub spec fn Layer.at(self, sample: Int) -> Int {
   claim result >= 0

@@ -1,10 +1,50 @@
 // Chooses the order of the layers.
 
-import ./layers { Layer }
+part proofs/order
+
+import ./folding { comes_before, is_in_given_order }
+import ./layers { Layer, are_zeros }
 import ./wobble { Motion, measure, push_of, swap_effect, wobble_of }
 
+// Takes the layers, and the row of values for each series. The empty layers go last, in the order
+// they came in. A swap with one gains nothing, so among the others it would be a wall.
+pub fn arrange(layers: [Layer], rows: [List<F64>], steps: Size) -> List<Layer> {
+  proved require every layer in layers {
+    if are_zeros(layer.series, rows) { layer.is_flat(steps) }
+  }
+
+  claim is_permutation(result, layers)
+  claim if is_in_given_order(layers) { has_empty_last(result, rows) }
+  claim wobble_of(result, steps) <= wobble_of(layers, steps)
+  claim is_settled(result, steps)
+  claim terminates
+
+  filled = layers.filter(layer => not layer.is_empty(rows))
+  empty = layers.filter(layer => layer.is_empty(rows))
+  settled = settle(filled, steps)
+  proof {
+    permutation_partition(
+      layers,
+      layer => not are_zeros(layer.series, rows),
+      layer => are_zeros(layer.series, rows),
+    )
+    filter_same(layers, layer => layer.is_empty(rows), layer => are_zeros(layer.series, rows))
+    filter_same(
+      layers,
+      layer => not layer.is_empty(rows),
+      layer => not are_zeros(layer.series, rows),
+    )
+    empty_can_go(layers, rows, steps)
+    flat_can_follow(settled, empty, steps)
+    stays_settled(settled, empty, steps)
+    if is_in_given_order(layers) { empty_keep_order(layers, rows) }
+  }
+
+  settled + empty
+}
+
 // Returns the layers in an order that wobbles no more than the one they came in.
-pub fn arrange(layers: [Layer], steps: Size) -> List<Layer> {
+fn settle(layers: [Layer], steps: Size) -> List<Layer> {
   claim is_permutation(result, layers)
   claim wobble_of(result, steps) <= wobble_of(layers, steps)
   claim is_settled(result, steps)
@@ -123,6 +163,15 @@ fn total(motions: [Motion]) -> i128 {
   claim result == total_of(motions)
 
   motions.sum(motion => motion.wobble())
+}
+
+// Only an empty layer ever follows an empty one, and they're in the order given.
+pub spec fn has_empty_last(layers: [Layer], rows: [List<F64>]) -> Bool {
+  every k in 1..layers.size {
+    if are_zeros(layers[k - 1].series, rows) {
+      are_zeros(layers[k].series, rows) and comes_before(layers[k - 1].series, layers[k].series)
+    }
+  }
 }
 
 // No swap of two neighbors would lower the wobble.

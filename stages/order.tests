@@ -42,7 +42,7 @@ test "a swap that gains nothing isn't made" {
 
 test "the order beats both starts, and no swap would improve it" (rows: List<plain.Row>) {
   given = plain.layers_of(rows.first_items(8))
-  stack = arrange(given, 3)
+  stack = settle(given, 3)
   expect stack.sorted_by(layer => layer.series) == given
 
   least = plain.wobble(stack)
@@ -59,5 +59,5 @@ test "the caller's order is kept when the swaps can't match it" {
   var from_calm = calm_inside(given, 3)
   improve(edit from_calm, 3)
   expect measure(from_calm, 3) > measure(given, 3)
-  expect arrange(given, 3) == given
+  expect settle(given, 3) == given
 }

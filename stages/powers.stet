@@ -1,6 +1,6 @@
 // What the proofs need to know about powers of two, and so about ldexp and frexp.
 //
-// The prover follows rounding only through floats under 1e60, so these stop at 2^96.
+// The prover follows rounding only through floats under 1e60, so most of these stop at 2^96.
 
 const limit = 96
 
@@ -15,6 +15,14 @@ pub spec fn two_to(n: Int) -> F64 {
 pub proof fn ldexp_multiplies(x: F64, n: Int) {
   require 0.0 <= x <= 1e20 and -limit <= n <= limit
   claim x.ldexp(n) == x * two_to(n)
+}
+
+pub proof fn zero_stays_zero(x: F64, n: Int) {
+  require x == 0.0 and -2300 <= n <= 2300
+  claim x.ldexp(n) == 0.0
+
+  // The prover can't follow ldexp past 2^1023, but it can try each power.
+  prove every high in 1024..=2300 { (0.0).ldexp(high) == 0.0 and (-0.0).ldexp(high) == 0.0 }
 }
 
 pub proof fn powers_add(a: Int, b: Int) {

@@ -250,7 +250,7 @@ proof fn add_two_layers(above: [Layer], upper: Layer, lower: Layer, step: Int) {
   add_layer(above + [upper], lower, step)
 }
 
-proof fn add_layer(above: [Layer], layer: Layer, step: Int) {
+pub proof fn add_layer(above: [Layer], layer: Layer, step: Int) {
   spec weight = layer.at(step) + layer.at(step + 1)
   spec growth = layer.at(step + 1) - layer.at(step)
   spec slope = 2 * push_of(above, step) + growth
