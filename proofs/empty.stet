@@ -18,8 +18,6 @@ proof fn empty_is_flat(
     prove every at in layer.series { folding.thickness_of(singles, at, sample) == 0 } by {
       powers.zero_stays_zero(rows[at][sample], -exponent)
     }
-
-    sum_bounds(layer.series, at => folding.thickness_of(singles, at, sample), 0, 0)
   }
 }
 
@@ -30,6 +28,4 @@ proof fn empty_bands_are_last(bands: [Band], layers: [Layer], series: [Series]) 
   require order.has_empty_last(layers, rows)
 
   claim has_empty_last(bands, series)
-
-  prove every band in bands { is_empty(band, series) == are_zeros(band.series, rows) }
 }

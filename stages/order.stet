@@ -23,17 +23,6 @@ pub fn arrange(layers: [Layer], rows: [List<F64>], steps: Size) -> List<Layer> {
   empty = layers.filter(layer => layer.is_empty(rows))
   settled = settle(filled, steps)
   proof {
-    permutation_partition(
-      layers,
-      layer => not are_zeros(layer.series, rows),
-      layer => are_zeros(layer.series, rows),
-    )
-    filter_same(layers, layer => layer.is_empty(rows), layer => are_zeros(layer.series, rows))
-    filter_same(
-      layers,
-      layer => not layer.is_empty(rows),
-      layer => not are_zeros(layer.series, rows),
-    )
     empty_can_go(layers, rows, steps)
     flat_can_follow(settled, empty, steps)
     stays_settled(settled, empty, steps)

@@ -17,7 +17,7 @@ proof fn wobble_alike(a: [Layer], b: [Layer], steps: Int) {
   if steps > 0 {
     wobble_alike(a, b, steps - 1)
     wobble.expand(a, steps - 1, wobble.best_shift_of(a, steps - 1))
-    wobble.expand(b, steps - 1, wobble.best_shift_of(b, steps - 1))
+    wobble.expand(b, steps - 1, wobble.best_shift_of(b, steps - 1))  // It's the same parabola.
   }
 }
 
@@ -47,7 +47,6 @@ proof fn empty_add_nothing(layers: [Layer], rows: [List<F64>], step: Int) {
   if layers.last() is some(last) {
     spec before = layers[..layers.size - 1]
     empty_add_nothing(before, rows, step)
-    filter_join(before, [last], layer => not are_zeros(layer.series, rows))
     wobble.add_layer(before, last, step)
     wobble.add_layer(before.filter(layer => not are_zeros(layer.series, rows)), last, step)
   }
@@ -60,12 +59,7 @@ proof fn flat_can_follow(layers: [Layer], flat: [Layer], steps: Int) {
   if flat.last() is some(last) {
     spec before = layers + flat[..flat.size - 1]
     flat_can_follow(layers, flat[..flat.size - 1], steps)
-    prove every step in 0..steps { move_alike(before + [last], before, step) } by {
-      wobble.add_layer(before, last, step)
-    }
-
     wobble_alike(before + [last], before, steps)
-    prove layers + flat == before + [last]
   }
 }
 
@@ -77,8 +71,6 @@ proof fn stays_settled(layers: [Layer], flat: [Layer], steps: Int) {
   flat_can_follow(layers, flat, steps)
   prove every k in 0..all.size - 1 { not swap_helps(all, k, steps) } by {
     if k + 1 < layers.size {
-      prove all.swapped(k, k + 1) == layers.swapped(k, k + 1) + flat
-      prove not swap_helps(layers, k, steps)
       flat_can_follow(layers.swapped(k, k + 1), flat, steps)
     } else {
       flat_swap_is_idle(all, k, steps)
@@ -108,8 +100,5 @@ proof fn empty_keep_order(layers: [Layer], rows: [List<F64>]) {
     last == layers[layers.size - 1] or comes_before(last.series, layers[layers.size - 1].series)
   }
 
-  if layers.last() is some(last) {
-    empty_keep_order(layers[..layers.size - 1], rows)
-    filter_join(layers[..layers.size - 1], [last], layer => are_zeros(layer.series, rows))
-  }
+  if layers.last() is some(last) { empty_keep_order(layers[..layers.size - 1], rows) }
 }
