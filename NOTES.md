@@ -1,19 +1,7 @@
 # Notes
 
 ## Open questions about the spec
-- **Which order does "reordering never increases the measured wobble" start from?** Both readings
-  hold: the result wobbles no more than the order that the caller gave, and no more than the order
-  with the calm bands in the middle. Where the two aims clash, less wobble wins, so a calm band can
-  end up on the outside.
-- **Should a gain too small to see move a calm band outward?** Today any gain does, even one that's
-  only rounding. Series that are fixed shares of one total wobble the same in any order, so with
-  decimal values their order is arbitrary, and the calmest can be outermost. Ignoring such gains
-  would keep it in the middle, but `wobble` could then pass `wobble_as_given` by about a billionth.
-- **Should the baseline be pulled back toward the middle?** Today it takes the least wobble at each
-  step, so with seasonal data it can drift, which makes the whole stream thinner. Three series that
-  take turns at 4, 1 and 1 fill 60% of the height over 3 cycles, 39% over 10 and 20% over 30. Pulling
-  it back would give thicker bands and more labels, and more wobble.
-- **Are the samples evenly spaced in time?** The spec gives no times, so they're taken to be.
+None.
 
 ## Rules that must always hold
 1. A band is as thick as its value at every sample, on one scale that all the bands share.
@@ -37,6 +25,11 @@
 - Only zeros make a band empty. One whose values are too small to draw, under about a billionth of
   the stream, is ordered with the rest, and no swap carries a band across it.
 - A band is calm if the sum of its squared changes is small, whatever its thickness.
+- The result wobbles no more than the order given, and no more than the order with the calm bands in
+  the middle. Less wobble wins over calm, so a calm band can end up on the outside.
+- Any gain in wobble counts, even one that's only rounding. So series that are fixed decimal shares
+  of one total come out in an arbitrary order.
+- The baseline takes the least wobble at each step, and is never pulled back toward the middle.
 - A label that has equal room in several places goes in the one nearest the middle of the canvas.
   Room that's within a millionth of the most counts as equal.
 - Room is judged on the outline as it's returned, and a label is never let out by a rounding error.
