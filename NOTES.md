@@ -9,11 +9,15 @@ None.
 3. Each of my series is in exactly one band, even if it's all zeros. None is lost, and none is
    counted twice.
 4. Reordering never makes my graph wobble more.
-5. A label never leaves its band, and a band that has room for its label gets one.
+5. A label never leaves its band, at any zoom and in any form, and a band that has room for any of
+   its sizes at the least zoom gets a label.
 6. Nothing is drawn outside my canvas.
 7. Data that can't be drawn is refused with a reason, and never drawn wrongly.
 8. A band that's empty never changes how the other bands are drawn, wherever its series were in my
    list.
+9. A label is never squashed: its box is the size that the band says it used, times the zoom that it
+   reports, and that zoom is within my limits.
+10. Nothing about labels ever changes the bands' order, outlines, scale or wobble.
 
 ## Other rules that a user would notice
 - A lone thin series keeps its own band, since folding it would save nothing and lose its name.
@@ -35,6 +39,8 @@ None.
 - Room is judged on the outline as it's returned, and a label is never let out by a rounding error.
   So one with nothing to spare is left out if its band is drawn that much too thin, and may be if
   it would have to touch a sloping edge.
-- If every value is zero, the bands are lines across the middle of the canvas, and the scale is 1.
+- A shape that has room at exactly nine tenths of the best one's zoom is good enough, even if the
+  search for its own zoom fell short of that.
+, the bands are lines across the middle of the canvas, and the scale is 1.
 - Values so far from the canvas's size that no float can hold the scale are refused. So is a canvas
   whose width or height is under about 2e-308.
