@@ -4,6 +4,7 @@ pub module
 
 part rules, proofs/empty, proofs/thickness
 
+import ./stages/anchors
 import ./stages/folding
 import ./stages/geometry
 import ./stages/labels
@@ -56,6 +57,10 @@ pub data Band {
 
 // Whether this is the band that the thinnest series were folded into.
 pub fn Band.is_shared(self) -> Bool { @series.size > 1 }
+
+// Where to point a line or a tooltip: halfway between its edges, at the sample where it's thickest.
+// It's none if the band is drawn with no thickness anywhere.
+pub fn Band.anchor(self) -> Point? { anchors.find(@outline) }
 
 // Why there's no layout. Series and samples are given by their positions, from 0.
 pub type Problem =

@@ -22,6 +22,7 @@ fn expect_rules(series: [Series], size: Extent, layout: Layout) {
     expect xs[0] == 0.0 and xs[xs.size - 1] == size.width and xs.is_sorted()
     if k > 0 { expect top == layout.bands[k - 1].outline.bottom }
     if band.label is some(box) { expect_inside(box, band.outline) }
+    expect_anchored(band)
 
     for sample in 0..xs.size {
       expect 0.0 <= top[sample] <= bottom[sample] <= size.height
@@ -48,6 +49,25 @@ fn expect_inside(box: Rect, outline: Outline) {
       t = (x - xs[at - 1]) / (xs[at] - xs[at - 1])
       expect top[at - 1] * (1.0 - t) + top[at] * t - rounding <= box.y
       expect box.y + box.height - rounding <= bottom[at - 1] * (1.0 - t) + bottom[at] * t
+    }
+  }
+}
+
+// The anchor is at the first of the thickest samples, going out from the middle, left side first.
+fn expect_anchored(band: Band) {
+  Outline { xs, top, bottom } = band.outline
+  expect (band.anchor() is none) == (top == bottom)
+  anchor = band.anchor() else return
+
+  thickness = List.filled_by(xs.size, at => bottom[at] - top[at])
+  most = thickness.max() else panic("a band has samples")
+  for left in reverse 0..(xs.size + 1) / 2 {
+    for at in [left, xs.size - 1 - left] {
+      if (most - thickness[at]) / most > 1e-6 { continue }
+
+      expect anchor.x == xs[at] and top[at] <= anchor.y <= bottom[at]
+      expect (anchor.y - top[at]).is_near(bottom[at] - anchor.y, 1e-6 * most)
+      return
     }
   }
 }
@@ -555,6 +575,39 @@ test "the canvas's height doesn't change where along its band a label goes" (
   })
 
   expect places[0] == places[1]
+}
+
+fn anchor_of(values: [F64]) -> (F64, F64)? {
+  anchor = try lay_out([Series { name: "unlabeled", values }], canvas).bands[0].anchor()
+  (anchor.x.round_to(3), anchor.y.round_to(3))
+}
+
+test "an anchor is at the thickest sample that's nearest the middle, and then the left one" {
+  expect anchor_of([0.0, 1.0, 0.0]) == (150.0, 50.0)
+  expect anchor_of([1.0, 2.0, 2.0, 1.0]) == (100.0, 50.0)
+  expect anchor_of([2.0, 1.0, 1.0, 2.0, 1.0]) == (225.0, 50.0)
+  expect anchor_of([0.0, 0.0]) is none
+}
+
+test "for an anchor, thickness within a millionth of the most counts as equal" {
+  expect anchor_of([0.0, 0.9999991, 1.0]) == (150.0, 50.0)
+  expect anchor_of([0.0, 0.9999989, 1.0]) == (300.0, 50.0)
+}
+
+test "of two samples beside the middle, the anchor takes the left, however they're rounded" {
+  half = each(1..=40)
+  band = lay_out([one("block", List.filled(2 * half, 1.0))], canvas).bands[0]
+  expect band.anchor()?.x == band.outline.xs[half - 1]
+}
+
+test "a band that's too thin to draw has no anchor" {
+  bands = lay_out([one("speck", [0.0, 1e-15]), one("river", [1.0, 1.0])], canvas).bands
+  expect bands.filter(band => band.anchor() is none).map(band => band.name) == ["speck"]
+}
+
+test "a band at the bottom of the tallest canvas has its anchor inside" {
+  size = Extent { ..canvas, height: F64.max_value() }
+  expect_rules(abc, size, lay_out(abc, size))
 }
 
 fn reason(problem: Problem) -> Text { "{problem}" }
