@@ -9,6 +9,8 @@ spec fn can_be_drawn(series: [Series], canvas: Extent, options: Options) -> Bool
     and 0.0 <= options.thin_share <= 1.0
     and (options.max_bands else 1) >= 1
     and is_drawable_label(options.shared_label)
+    and 0.0 < options.min_zoom <= 1.0
+    and (options.max_zoom.is_finite() and options.max_zoom >= 1.0)
 }
 
 spec fn are_drawable(series: [Series]) -> Bool {
@@ -99,20 +101,20 @@ spec fn has_label_inside(band: Band) -> Bool {
 
 spec fn is_named_for(band: Band, series: [Series], options: Options) -> Bool {
   if band.series.size != 1 {
-    return is_named(band, options.shared_name, options.shared_label)
+    return is_named(band, options.shared_name, options.shared_label, options)
   }
 
   own = series.get(band.series[0]) else return false
-  is_named(band, own.name, own.label)
+  is_named(band, own.name, own.label, options)
 }
 
-spec fn is_named(band: Band, name: Str, label: Extent?) -> Bool {
-  band.name == name
-    and if band.label is some(box) {
-      label is some(size) and identical((box.width, box.height), (size.width, size.height))
-    } else {
-      true
-    }
+spec fn is_named(band: Band, name: Str, label: Extent?, options: Options) -> Bool {
+  if band.name != name { return false }
+  box = band.label else return band.fit is none
+  fit = band.fit else return false
+  size = label else return false
+  identical((box.width, box.height), (size.width * fit.zoom, size.height * fit.zoom))
+    and options.min_zoom <= fit.zoom <= options.max_zoom
 }
 
 // What a layout is drawn from, in whole units.

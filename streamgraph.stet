@@ -7,7 +7,6 @@ part rules, proofs/empty, proofs/thickness
 import ./stages/anchors
 import ./stages/folding
 import ./stages/geometry
-import ./stages/labels
 import ./stages/layers { Layer, are_zeros, holders, total_at }
 import ./stages/movement { Yardstick }
 import ./stages/order
@@ -16,6 +15,7 @@ import ./stages/projection { Projection, is_usable_length }
 import ./stages/stack
 import ./stages/units
 import ./stages/wobble { measure, wobble_of }
+import ./stages/zooming
 
 pub type Extent = geometry.Extent
 pub type Outline = geometry.Outline
@@ -37,6 +37,9 @@ pub data Options {
   max_bands: Int? = none,
   shared_name: Text = "Other",
   shared_label: Extent? = none,
+  // A label takes the greatest zoom, from the one to the other, at which its band has room for it.
+  min_zoom: F64 = 1.0,  // Above 0, and at most 1.
+  max_zoom: F64 = 1.0,  // Finite, and at least 1.
 }
 
 pub data Layout {
@@ -52,8 +55,12 @@ pub data Band {
   name: Text,
   series: List<Int>,  // The positions, in the list that was given, of the series that it shows.
   outline: Outline,
-  label: Rect?,  // None if the band has no room for it, or no size was given.
+  label: Rect?,      // None if the band has no room for it, or no size was given.
+  fit: Fit? = none,  // How the label was made to fit. None just if there's no label.
 }
+
+// A label's box is its size times its zoom.
+pub data Fit { zoom: F64 }
 
 // Whether this is the band that the thinnest series were folded into.
 pub fn Band.is_shared(self) -> Bool { @series.size > 1 }
@@ -74,6 +81,8 @@ pub type Problem =
   | bad_thin_share
   | bad_max_bands
   | out_of_scale
+  | bad_min_zoom
+  | bad_max_zoom
 
 Problem is Shown {
   fn text(self) -> Text {
@@ -88,6 +97,8 @@ Problem is Shown {
       :bad_thin_share => "thin_share has to be from 0 to 1"
       :bad_max_bands => "max_bands has to be at least 1"
       :out_of_scale => "the values are too large or too small for any scale to fit the canvas"
+      :bad_min_zoom => "min_zoom has to be above 0 and at most 1"
+      :bad_max_zoom => "max_zoom has to be finite and at least 1"
     }
   }
 }
@@ -151,7 +162,8 @@ pub fn lay_out(series: [Series], canvas: Extent, options: Options = Options {}) 
     every band in result.bands { has_label_inside(band) }
   }
 
-  // A band has its own series' name and label size, or else the shared ones.
+  // A band has its own series' name and label size, or else the shared ones. Its label's box is
+  // that size times the zoom that it reports, which is within the limits.
   claim if succeeds {
     every band in result.bands { is_named_for(band, series, options) }
   }
@@ -218,6 +230,7 @@ pub fn lay_out(series: [Series], canvas: Extent, options: Options = Options {}) 
 }
 
 fn band_for(members: [Int], outline: Outline, series: [Series], options: Options) -> Band {
+  proved require 0.0 < options.min_zoom <= 1.0 <= options.max_zoom
   claim result.series == members and identical(result.outline, outline)
   claim if outline.is_well_formed() { has_label_inside(result) }
   claim is_named_for(result, series, options)
@@ -227,14 +240,22 @@ fn band_for(members: [Int], outline: Outline, series: [Series], options: Options
     else => (options.shared_name, options.shared_label)
   }
 
-  label = if size is some(needed) { labels.place(outline, needed) } else { none }
-  Band { name, series: members, outline, label }
+  found = if size is some(needed) {
+    zooming.largest(outline, needed, options.min_zoom, options.max_zoom)
+  } else {
+    none
+  }
+
+  fit = found.map(zoomed => Fit { zoom: zoomed.zoom })
+  Band { name, series: members, outline, label: found?.box, fit }
 }
 
 fn check_options(options: Options) fails Problem {
   if not is_label_size(options.shared_label) { fail :bad_shared_label }
   if not (0.0 <= options.thin_share <= 1.0) { fail :bad_thin_share }
   if options.max_bands is some(limit) and limit < 1 { fail :bad_max_bands }
+  if not (0.0 < options.min_zoom <= 1.0) { fail :bad_min_zoom }
+  if not (1.0 <= options.max_zoom <= F64.max_value()) { fail :bad_max_zoom }
 }
 
 fn check_series(series: [Series]) fails Problem {

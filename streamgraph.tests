@@ -610,6 +610,99 @@ test "a band at the bottom of the tallest canvas has its anchor inside" {
   expect_rules(abc, size, lay_out(abc, size))
 }
 
+const zooms = Options { min_zoom: 0.5, max_zoom: 3.0 }
+
+fn sized(width: F64, height: F64) -> Extent { Extent { width, height } }
+
+fn rect(width: F64, height: F64, x: F64, y: F64) -> Rect { Rect { x, y, width, height } }
+
+// Alone, this fills the canvas.
+fn block(label: Extent?) -> Series { Series { name: "block", values: [1.0, 1.0], label } }
+
+// Alone, this has its corners at the middles of the canvas's sides.
+fn diamond(label: Extent?) -> Series { Series { name: "diamond", values: [0.0, 1.0, 0.0], label } }
+
+fn alone(series: Series, options: Options = zooms) -> Band {
+  layout = lay_out([series], canvas, options)
+  expect_rules([series], canvas, layout)
+  layout.bands[0]
+}
+
+// The zoom may fall short by one part in 10,000, and the box by as much of its size.
+fn expect_about(band: Band, zoom: F64, wanted: Rect) {
+  expect band.fit is some(fit) and 0.9999 * zoom <= fit.zoom <= zoom
+  box = band.label else panic("a band with a fit has a label")
+  (across, down) = (1e-4 * wanted.width, 1e-4 * wanted.height)
+  expect box.width.is_near(wanted.width, across) and box.height.is_near(wanted.height, down)
+  expect box.x.is_near(wanted.x, across) and box.y.is_near(wanted.y, down)
+}
+
+test "a label that has room at the greatest zoom gets exactly that" {
+  band = alone(block(small))
+  expect band.fit?.zoom == 3.0 and band.label == rect(120.0, 24.0, 90.0, 38.0)
+  expect alone(block(small), Options { max_zoom: 1.1 }).fit?.zoom == 1.1
+}
+
+test "by default, a label isn't zoomed" {
+  band = alone(block(small), Options {})
+  expect band.fit?.zoom == 1.0 and band.label == rect(40.0, 8.0, 130.0, 46.0)
+  expect alone(block(sized(40.0, 100.001)), Options {}).fit is none
+}
+
+test "a label grows until it meets its band's edges" {
+  wide = each(Options { ..zooms, max_zoom: 20.0 }, Options { min_zoom: 1e-300, max_zoom: 1e308 })
+  expect_about(alone(block(small), wide), 7.5, rect(300.0, 60.0, 0.0, 20.0))
+
+  band = alone(diamond(sized(60.0, 20.0)))
+  expect_about(band, 2.5, rect(150.0, 50.0, 75.0, 25.0))
+  expect band.anchor() == Point { x: 150.0, y: 50.0 }
+}
+
+test "a label shrinks to fit, but not below the least zoom" {
+  series = diamond(sized(300.0, 25.0))
+  (shrunk, bare) = (alone(series), alone(series, Options { ..zooms, min_zoom: 0.9 }))
+  expect_about(shrunk, 0.8, rect(240.0, 20.0, 30.0, 40.0))
+  expect bare.label is none and bare.fit is none
+  expect each(shrunk, bare).anchor() == Point { x: 150.0, y: 50.0 }
+}
+
+test "a label with nothing to spare at the least zoom isn't left out" {
+  band = alone(block(sized(40.0, 200.0)))
+  expect band.fit?.zoom == 0.5 and band.label == rect(20.0, 100.0, 140.0, 0.0)
+  expect alone(block(sized(500.0, 8.0)), Options { min_zoom: 0.6 }).fit?.zoom == 0.6
+}
+
+test "the zoom is found however large or small it is" {
+  widest = Options { min_zoom: F64.from_bits(1), max_zoom: F64.max_value() }
+  expect alone(block(sized(0.0, 0.0)), widest).fit?.zoom == F64.max_value()
+
+  // The last of these needs a zoom below the smallest normal float.
+  (width, room) = each((7e-306, 300.0), (7e307, 300.0), (7e307, 3e-8))
+  band = lay_out([block(sized(width, 0.0))], sized(room, 1.0), widest).bands[0]
+  expect band.label is some(box) and 0.9999 * room <= box.width <= room
+}
+
+test "each band's label is zoomed where the band is thick" {
+  series = abc + [zeros("D")]
+  expect summary(series, zooms) == "A C B D: 0.0201"
+
+  bands = lay_out(series, canvas, zooms).bands
+  expect bands.map(band => band.outline) == lay_out(series, canvas).bands.map(band => band.outline)
+  expect bands.filter_map(band => band.fit?.zoom) == [3.0, 3.0, 3.0]
+  expect bands.filter_map(band => band.label.map(box => (box.x, box.y.round_to(3))))
+    == [(0.0, 9.447), (180.0, 34.754), (0.0, 61.947)]
+  expect bands.filter_map(band => band.anchor().map(point => (point.x, point.y.round_to(3))))
+    == [(0.0, 20.833), (300.0, 47.368), (0.0, 75.0)]
+  expect bands[3].label is none and bands[3].anchor() is none
+}
+
+test "zooms that are out of range are refused" {
+  min_zoom = each(0.0, -0.5, 1.5, F64.nan())
+  max_zoom = each(0.9, F64.infinity(), F64.nan())
+  expect lay_out([block(none)], canvas, Options { ..zooms, min_zoom }) fails :bad_min_zoom
+  expect lay_out([block(none)], canvas, Options { ..zooms, max_zoom }) fails :bad_max_zoom
+}
+
 fn reason(problem: Problem) -> Text { "{problem}" }
 
 test reason {
@@ -623,4 +716,6 @@ test reason {
   :bad_thin_share      => "thin_share has to be from 0 to 1"
   :bad_max_bands       => "max_bands has to be at least 1"
   :out_of_scale        => "the values are too large or too small for any scale to fit the canvas"
+  :bad_min_zoom        => "min_zoom has to be above 0 and at most 1"
+  :bad_max_zoom        => "max_zoom has to be finite and at least 1"
 }
