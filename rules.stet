@@ -9,6 +9,8 @@ spec fn can_be_drawn(series: [Series], canvas: Extent, options: Options) -> Bool
     and 0.0 <= options.thin_share <= 1.0
     and (options.max_bands else 1) >= 1
     and is_drawable_label(options.shared_label)
+    and (every size in options.shared_more_shapes { is_drawable_label(size) })
+    and (every size in options.shared_short_forms { is_drawable_label(size) })
     and 0.0 < options.min_zoom <= 1.0
     and (options.max_zoom.is_finite() and options.max_zoom >= 1.0)
 }
@@ -18,6 +20,8 @@ spec fn are_drawable(series: [Series]) -> Bool {
     one.values.size >= 2
       and one.values.size == series[0].values.size
       and is_drawable_label(one.label)
+      and (every size in one.more_shapes { is_drawable_label(size) })
+      and (every size in one.short_forms { is_drawable_label(size) })
       and every value in one.values { value.is_finite() and value >= 0.0 }
   }
 }
@@ -101,18 +105,25 @@ spec fn has_label_inside(band: Band) -> Bool {
 
 spec fn is_named_for(band: Band, series: [Series], options: Options) -> Bool {
   if band.series.size != 1 {
-    return is_named(band, options.shared_name, options.shared_label, options)
+    shared = Sizes {
+      label: options.shared_label,
+      more_shapes: options.shared_more_shapes,
+      short_forms: options.shared_short_forms,
+    }
+
+    return is_named(band, options.shared_name, shared, options)
   }
 
   own = series.get(band.series[0]) else return false
-  is_named(band, own.name, own.label, options)
+  sizes = Sizes { label: own.label, more_shapes: own.more_shapes, short_forms: own.short_forms }
+  is_named(band, own.name, sizes, options)
 }
 
-spec fn is_named(band: Band, name: Str, label: Extent?, options: Options) -> Bool {
+spec fn is_named(band: Band, name: Str, sizes: Sizes, options: Options) -> Bool {
   if band.name != name { return false }
   box = band.label else return band.fit is none
   fit = band.fit else return false
-  size = label else return false
+  size = sizes.get(fit.form) else return false
   identical((box.width, box.height), (size.width * fit.zoom, size.height * fit.zoom))
     and options.min_zoom <= fit.zoom <= options.max_zoom
 }

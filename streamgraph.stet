@@ -5,6 +5,7 @@ pub module
 part rules, proofs/empty, proofs/thickness
 
 import ./stages/anchors
+import ./stages/fitting { Sizes }
 import ./stages/folding
 import ./stages/geometry
 import ./stages/layers { Layer, are_zeros, holders, total_at }
@@ -15,9 +16,10 @@ import ./stages/projection { Projection, is_usable_length }
 import ./stages/stack
 import ./stages/units
 import ./stages/wobble { measure, wobble_of }
-import ./stages/zooming
 
 pub type Extent = geometry.Extent
+pub type Fit = fitting.Fit
+pub type Form = fitting.Form
 pub type Outline = geometry.Outline
 pub type Point = geometry.Point
 pub type Rect = geometry.Rect
@@ -25,8 +27,11 @@ pub type Rect = geometry.Rect
 pub data Series {
   name: Text,
   values: List<F64>,  // One for each sample. The samples are evenly spaced in time.
-  // The room that its name needs, with any margin. With none, it gets no label.
+  // The room that its name needs, with any margin. This is its label's first shape.
   label: Extent? = none,
+  // Each of these is in order of preference. With no size at all, it gets no label.
+  more_shapes: List<Extent> = [],  // Such as its name on two lines.
+  short_forms: List<Extent> = [],  // Such as an abbreviation, for when no shape has room.
 }
 
 // A series is thin or thick by its peak, which is its highest value.
@@ -37,6 +42,8 @@ pub data Options {
   max_bands: Int? = none,
   shared_name: Text = "Other",
   shared_label: Extent? = none,
+  shared_more_shapes: List<Extent> = [],
+  shared_short_forms: List<Extent> = [],
   // A label takes the greatest zoom, from the one to the other, at which its band has room for it.
   min_zoom: F64 = 1.0,  // Above 0, and at most 1.
   max_zoom: F64 = 1.0,  // Finite, and at least 1.
@@ -58,9 +65,6 @@ pub data Band {
   label: Rect?,      // None if the band has no room for it, or no size was given.
   fit: Fit? = none,  // How the label was made to fit. None just if there's no label.
 }
-
-// A label's box is its size times its zoom.
-pub data Fit { zoom: F64 }
 
 // Whether this is the band that the thinnest series were folded into.
 pub fn Band.is_shared(self) -> Bool { @series.size > 1 }
@@ -162,8 +166,8 @@ pub fn lay_out(series: [Series], canvas: Extent, options: Options = Options {}) 
     every band in result.bands { has_label_inside(band) }
   }
 
-  // A band has its own series' name and label size, or else the shared ones. Its label's box is
-  // that size times the zoom that it reports, which is within the limits.
+  // A band has its own series' name and label sizes, or else the shared ones. Its label's box is
+  // the size that it says it used, times the zoom that it reports, which is within the limits.
   claim if succeeds {
     every band in result.bands { is_named_for(band, series, options) }
   }
@@ -235,23 +239,25 @@ fn band_for(members: [Int], outline: Outline, series: [Series], options: Options
   claim if outline.is_well_formed() { has_label_inside(result) }
   claim is_named_for(result, series, options)
 
-  (name, size) = match members {
-    [only] => (series[only].name, series[only].label)
-    else => (options.shared_name, options.shared_label)
+  (name, sizes) = match members {
+    [only] => (series[only].name, series[only].sizes())
+    else => (options.shared_name, options.shared_sizes())
   }
 
-  found = if size is some(needed) {
-    zooming.largest(outline, needed, options.min_zoom, options.max_zoom)
-  } else {
-    none
-  }
+  chosen = fitting.choose(outline, sizes, options.min_zoom, options.max_zoom)
+  Band { name, series: members, outline, label: chosen?.box, fit: chosen?.fit }
+}
 
-  fit = found.map(zoomed => Fit { zoom: zoomed.zoom })
-  Band { name, series: members, outline, label: found?.box, fit }
+fn Series.sizes(self) -> Sizes {
+  Sizes { label: @label, more_shapes: @more_shapes, short_forms: @short_forms }
+}
+
+fn Options.shared_sizes(self) -> Sizes {
+  Sizes { label: @shared_label, more_shapes: @shared_more_shapes, short_forms: @shared_short_forms }
 }
 
 fn check_options(options: Options) fails Problem {
-  if not is_label_size(options.shared_label) { fail :bad_shared_label }
+  if not are_label_sizes(options.shared_sizes()) { fail :bad_shared_label }
   if not (0.0 <= options.thin_share <= 1.0) { fail :bad_thin_share }
   if options.max_bands is some(limit) and limit < 1 { fail :bad_max_bands }
   if not (0.0 < options.min_zoom <= 1.0) { fail :bad_min_zoom }
@@ -269,13 +275,15 @@ fn check_series(series: [Series]) fails Problem {
       fail :bad_value(at, sample)
     }
 
-    if not is_label_size(one.label) { fail :bad_label(at) }
+    if not are_label_sizes(one.sizes()) { fail :bad_label(at) }
   }
 }
 
-fn is_label_size(label: Extent?) -> Bool {
-  size = label else return true
-  is_amount(size.width) and is_amount(size.height)
+fn are_label_sizes(sizes: Sizes) -> Bool {
+  if sizes.label is some(first) and not is_label_size(first) { return false }
+  sizes.more_shapes.all(is_label_size) and sizes.short_forms.all(is_label_size)
 }
+
+fn is_label_size(size: Extent) -> Bool { is_amount(size.width) and is_amount(size.height) }
 
 fn is_amount(number: F64) -> Bool { 0.0 <= number <= F64.max_value() }

@@ -703,6 +703,113 @@ test "zooms that are out of range are refused" {
   expect lay_out([block(none)], canvas, Options { ..zooms, max_zoom }) fails :bad_max_zoom
 }
 
+fn shaped(first: Extent, second: Extent) -> Series {
+  Series { ..diamond(first), more_shapes: [second] }
+}
+
+test "a later shape is used if it can be much larger" {
+  series = shaped(sized(120.0, 10.0), sized(60.0, 20.0))
+  expect alone(series).fit?.form == :more_shape(0)
+  expect_about(alone(series), 2.5, rect(150.0, 50.0, 75.0, 25.0))
+
+  capped = alone(series, Options { ..zooms, max_zoom: 1.5 })
+  expect capped.fit == Fit { form: :label, zoom: 1.5 }
+  expect capped.label == rect(180.0, 15.0, 60.0, 42.5)
+}
+
+test "the first shape is used if it's nearly as large as the best" {
+  band = alone(shaped(sized(120.0, 10.0), sized(81.0, 20.0)))
+  expect band.fit?.form == :label
+  expect_about(band, 2.0, rect(240.0, 20.0, 30.0, 40.0))
+}
+
+test "a shape is measured against the best one, and not against the next" {
+  // Their zooms are 2, 2.17 and 2.38.
+  series = Series { ..block(sized(9.0, 50.0)), more_shapes: [sized(9.0, 46.0), sized(9.0, 42.0)] }
+  expect alone(series).fit?.form == :more_shape(0)
+}
+
+test "a shape at exactly nine tenths of the best zoom is good enough" {
+  (height, form) = each((50.0, Form.label), (50.001, Form.more_shape(0)))
+  series = Series { ..block(sized(9.0, height)), more_shapes: [sized(9.0, 45.0)] }
+  expect lay_out([series], sized(300.0, 90.0), zooms).bands[0].fit?.form == form
+}
+
+test "a later shape is used without zooms, if the first has no room" {
+  band = alone(shaped(sized(300.0, 25.0), sized(60.0, 20.0)), Options {})
+  expect band.fit == Fit { form: :more_shape(0), zoom: 1.0 }
+  expect band.label == rect(60.0, 20.0, 120.0, 40.0)
+}
+
+test "more shapes keep their numbers if there's no first one" {
+  band = alone(Series { ..block(none), more_shapes: [sized(601.0, 1.0), small] })
+  expect band.fit == Fit { form: :more_shape(1), zoom: 3.0 }
+  expect alone(block(none)).label is none and alone(block(none)).fit is none
+}
+
+test "if no shape has room, the first short form that has is used" {
+  short_forms = [sized(300.0, 25.0), sized(30.0, 10.0)]
+  band = alone(Series { ..diamond(sized(600.0, 20.0)), short_forms })
+  expect band.fit?.form == :short_form(0)
+  expect_about(band, 0.8, rect(240.0, 20.0, 30.0, 40.0))
+}
+
+test "a short form never grows" {
+  label: Extent? = each(sized(600.0, 20.0), none)
+  band = alone(Series { ..diamond(label), short_forms: [sized(30.0, 10.0)] })
+  expect band.fit == Fit { form: :short_form(0), zoom: 1.0 }
+  expect band.label == rect(30.0, 10.0, 135.0, 45.0)
+}
+
+test "a shape that has to shrink still wins over a short form" {
+  band = alone(Series { ..diamond(sized(450.0, 10.0)), short_forms: [sized(30.0, 10.0)] })
+  expect band.fit?.form == :label
+  expect_about(band, 0.625, rect(281.25, 6.25, 9.375, 46.875))
+}
+
+// A thick series, and three that are folded. Each has a label that would fit the shared band.
+fn whale_and_minnows() -> List<Series> {
+  [("A", 96.0), ("B", 1.5), ("C", 1.5), ("D", 1.0)].map(((name, value)) => {
+    Series { name, values: [value, value], label: sized(40.0, 2.0) }
+  })
+}
+
+test "the shared band takes its shapes and short forms from the options" {
+  options = Options {
+    ..zooms,
+    shared_label: sized(40.0, 10.0),
+    shared_short_forms: [sized(10.0, 5.0)],
+  }
+
+  expect summary(whale_and_minnows(), options) == "Other A: 0.0000"
+
+  bands = lay_out(whale_and_minnows(), canvas, options).bands
+  expect bands[0].outline.top == [0.0, 0.0] and bands[0].outline.bottom == [4.0, 4.0]
+  expect bands[0].fit?.form == :short_form(0) and bands[0].anchor() == Point { x: 0.0, y: 2.0 }
+  expect_about(bands[0], 0.8, rect(8.0, 4.0, 146.0, 0.0))
+  expect bands[1].label == rect(120.0, 6.0, 90.0, 49.0)
+
+  flatter = Options { ..options, shared_more_shapes: [sized(80.0, 5.0)] }
+  expect lay_out(whale_and_minnows(), canvas, flatter).bands[0].fit?.form == :more_shape(0)
+}
+
+test "the shared band never takes a size from its series" {
+  series = Series { ..block(small), more_shapes: [small], short_forms: [small] }
+  expect lay_out([series, series], canvas, Options { ..zooms, max_bands: 1 }).bands[0].label is none
+}
+
+test "a bad shape or short form is refused, even if it would never be used" {
+  side = each(-1.0, F64.nan(), F64.infinity())
+  bad = [small, each(sized(side, 5.0), sized(5.0, side))]
+  var series = whale_and_minnows()
+  options = each(Options { shared_more_shapes: bad }, Options { shared_short_forms: bad })
+  expect lay_out(series[..1], canvas, options) fails :bad_shared_label
+
+  series[2] =
+    each(Series { ..series[2], more_shapes: bad }, Series { ..series[2], short_forms: bad })
+  expect lay_out(series, canvas, zooms) fails :bad_label(2)
+}
+
 fn reason(problem: Problem) -> Text { "{problem}" }
 
 test reason {
