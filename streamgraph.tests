@@ -810,6 +810,39 @@ test "a bad shape or short form is refused, even if it would never be used" {
   expect lay_out(series, canvas, zooms) fails :bad_label(2)
 }
 
+test "labels in any form stay inside, go where their boxes would, and change nothing else" (
+  rows: [[Level; 8]; 4],
+  sides: [(u8, u8); 3],
+  max_bands: Limit?,
+) {
+  sizes = sides.map(((across, down)) => sized(F64(across), F64(down) / 5.0))
+  (label, shape, short) = (sizes[0], sizes[1], sizes[2])
+  bare = rows.map(row => Series { name: "any", values: row.map(level => F64(level)) })
+  series = bare.map(plain => Series { ..plain, label, more_shapes: [shape], short_forms: [short] })
+  (min_zoom, max_zoom) = each((0.6, 3.0), (1e-300, 1e308))
+  options = Options {
+    max_bands,
+    shared_more_shapes: [shape],
+    shared_short_forms: [short],
+    min_zoom,
+    max_zoom,
+  }
+
+  layout = lay_out(series, canvas, options)
+  expect_rules(series, canvas, layout)
+
+  unlabeled = layout.bands.map(band => Band { ..band, label: none, fit: none })
+  expect Layout { ..layout, bands: unlabeled } == lay_out(bare, canvas, Options { max_bands })
+
+  for k, band in layout.bands {
+    box = band.label else continue
+    size = sized(box.width, box.height)
+    unzoomed = bare.map(plain => Series { ..plain, label: size })
+    expect lay_out(unzoomed, canvas, Options { max_bands, shared_label: size }).bands[k].label
+      == box
+  }
+}
+
 fn reason(problem: Problem) -> Text { "{problem}" }
 
 test reason {
