@@ -158,6 +158,15 @@ test "dozens of long series keep the rules" {
   expect layout.bands.count(band => band.is_shared()) == 1
   expect layout.bands.count(band => band.label is not none) >= 12
   expect layout.wobble < 0.9 * layout.wobble_as_given
+
+  flexible = series.map(walk => {
+    Series { ..walk, more_shapes: [sized(22.0, 16.0)], short_forms: [sized(12.0, 8.0)] }
+  })
+
+  fitted = lay_out(flexible, size, Options { min_zoom: 0.6, max_zoom: 3.0 })
+  expect_rules(flexible, size, fitted)
+  expect fitted.bands.count(band => band.label is not none)
+    > layout.bands.count(band => band.label is not none)
 }
 
 // These give the largest sums inside, since the total is a hair under a power of two.

@@ -42,7 +42,7 @@ fn Gap.top_for(self, height: F64) -> F64 {
 fn best_gap(outline: Outline, size: Extent) -> Gap? {
   middle = (outline.xs[outline.xs.size - 1] - size.width) / 2.0
   var roomiest = List<Gap>(), enough = 0.0
-  each_gap(outline, size.width, middle, gap => {
+  each_gap(outline, size, middle, gap => {
     if gap.holds(size.height) and gap.room() >= enough {
       enough = max(enough, as_much_room * gap.room())
       roomiest.push(gap)
@@ -54,7 +54,8 @@ fn best_gap(outline: Outline, size: Extent) -> Gap? {
 }
 
 // Visits each gap that could be the best.
-fn each_gap(outline: Outline, width: F64, middle: F64, visit: fn(Gap)) {
+fn each_gap(outline: Outline, size: Extent, middle: F64, visit: fn(Gap)) {
+  Extent { width, height } = size
   last_left = last_start(outline.xs[outline.xs.size - 1], width)
   if last_left < 0.0 { return }
 
@@ -63,7 +64,10 @@ fn each_gap(outline: Outline, width: F64, middle: F64, visit: fn(Gap)) {
   visit(window.gap(outline, from))
   while from < last_left {
     to = window.next_stop(outline.xs)
-    window.each_bend(outline, from, to, middle, left => visit(window.gap(outline, left)))
+    if window.may_hold(height) {
+      window.each_bend(outline, from, to, middle, left => visit(window.gap(outline, left)))
+    }
+
     from = to
     window.slide_to(outline, from)
   }
@@ -102,6 +106,9 @@ fn Window.slide_to(edit self, outline: Outline, left: F64) {
 fn Window.next_stop(self, xs: [F64]) -> F64 {
   min(xs[@left_step + 1], last_start(xs[@right_step + 1], @width))
 }
+
+// Whether the samples between its sides leave enough room. The sides can only leave less.
+fn Window.may_hold(self, height: F64) -> Bool { @tops.max() + height <= -@negated_bottoms.max() }
 
 // Where an edge crosses the window's left and right sides.
 fn Window.sides(self, xs: [F64], edge: [F64], left: F64) -> (F64, F64) {
