@@ -104,6 +104,25 @@ spec fn has_label_inside(band: Band) -> Bool {
 }
 
 spec fn is_named_for(band: Band, series: [Series], options: Options) -> Bool {
+  (name, sizes) = given_for(band, series, options) else return false
+  if band.name != name { return false }
+  box = band.label else return band.fit is none
+  fit = band.fit else return false
+  size = sizes.get(fit.form) else return false
+  identical((box.width, box.height), (size.width * fit.zoom, size.height * fit.zoom))
+    and options.min_zoom <= fit.zoom <= options.max_zoom
+}
+
+spec fn falls_back_in_turn(band: Band, series: [Series], options: Options) -> Bool {
+  (_, sizes) = given_for(band, series, options) else return false
+  has_shape = sizes.have_shape_for(band.outline, options.min_zoom)
+  has_short_form = sizes.have_short_form_for(band.outline, options.min_zoom)
+  fit = band.fit else return not (has_shape or has_short_form)
+  if fit.form is :short_form(_) { not has_shape and fit.zoom <= 1.0 } else { true }
+}
+
+// The name and the sizes that the caller gave for a band.
+spec fn given_for(band: Band, series: [Series], options: Options) -> (Str, Sizes)? {
   if band.series.size != 1 {
     shared = Sizes {
       label: options.shared_label,
@@ -111,21 +130,11 @@ spec fn is_named_for(band: Band, series: [Series], options: Options) -> Bool {
       short_forms: options.shared_short_forms,
     }
 
-    return is_named(band, options.shared_name, shared, options)
+    return (options.shared_name, shared)
   }
 
-  own = series.get(band.series[0]) else return false
-  sizes = Sizes { label: own.label, more_shapes: own.more_shapes, short_forms: own.short_forms }
-  is_named(band, own.name, sizes, options)
-}
-
-spec fn is_named(band: Band, name: Str, sizes: Sizes, options: Options) -> Bool {
-  if band.name != name { return false }
-  box = band.label else return band.fit is none
-  fit = band.fit else return false
-  size = sizes.get(fit.form) else return false
-  identical((box.width, box.height), (size.width * fit.zoom, size.height * fit.zoom))
-    and options.min_zoom <= fit.zoom <= options.max_zoom
+  own = try series.get(band.series[0])
+  (own.name, Sizes { label: own.label, more_shapes: own.more_shapes, short_forms: own.short_forms })
 }
 
 // What a layout is drawn from, in whole units.

@@ -172,6 +172,12 @@ pub fn lay_out(series: [Series], canvas: Extent, options: Options = Options {}) 
     every band in result.bands { is_named_for(band, series, options) }
   }
 
+  // A band is left without a label only if no place is found for any of its sizes at the least
+  // zoom. It has a short form only if none is found for a shape, and that never grows.
+  claim if succeeds {
+    every band in result.bands { falls_back_in_turn(band, series, options) }
+  }
+
   check_series(series)
   if not (is_usable_length(canvas.width) and is_usable_length(canvas.height)) { fail :bad_canvas }
   check_options(options)
@@ -238,6 +244,7 @@ fn band_for(members: [Int], outline: Outline, series: [Series], options: Options
   claim result.series == members and identical(result.outline, outline)
   claim if outline.is_well_formed() { has_label_inside(result) }
   claim is_named_for(result, series, options)
+  claim falls_back_in_turn(result, series, options)
 
   (name, sizes) = match members {
     [only] => (series[only].name, series[only].sizes())

@@ -18,8 +18,8 @@ pub fn largest(outline: Outline, size: Extent, least: F64, greatest: F64) -> Zoo
     found.is_of(size, outline) and least <= found.zoom <= greatest
   }
 
-  claim if at_zoom(outline, size, least) is not none { result is not none }
-  claim if at_zoom(outline, size, greatest) is not none { result?.zoom == greatest }
+  claim if has_room(outline, size, least) { result is not none }
+  claim if has_room(outline, size, greatest) { result?.zoom == greatest }
 
   if at_zoom(outline, size, greatest) is some(full) { return full }
   if least == greatest { return none }
@@ -46,6 +46,7 @@ pub fn largest(outline: Outline, size: Extent, least: F64, greatest: F64) -> Zoo
 // A side that overflows is infinite, and no band has room for that.
 pub fn at_zoom(outline: Outline, size: Extent, zoom: F64) -> Zoomed? {
   claim if result is some(found) { found.is_of(size, outline) and identical(found.zoom, zoom) }
+  claim (result is not none) == has_room(outline, size, zoom)
 
   box = try labels.place(outline, Extent { width: size.width * zoom, height: size.height * zoom })
   Zoomed { box, zoom }
@@ -55,4 +56,9 @@ pub fn at_zoom(outline: Outline, size: Extent, zoom: F64) -> Zoomed? {
 pub spec fn Zoomed.is_of(self, size: Extent, outline: Outline) -> Bool {
   identical((@box.width, @box.height), (size.width * @zoom, size.height * @zoom))
     and if outline.is_well_formed() { outline.encloses(@box) } else { true }
+}
+
+// Whether a label of the zoomed size would be given a place.
+pub spec fn has_room(outline: Outline, size: Extent, zoom: F64) -> Bool {
+  labels.place(outline, Extent { width: size.width * zoom, height: size.height * zoom }) is not none
 }
