@@ -2,17 +2,47 @@
 
 import markup
 import random
-import streamgraph { Band, Extent, Options, Series }
+import streamgraph { Band, Extent, Form, Options, Series }
 
 const canvas = Extent { width: 1200.0, height: 560.0 }
 const weeks = 156
 const font_size = 13.0
 
 const genres: List<Text> = [
-  "Pop", "Rock", "Hip-hop", "Jazz", "R&B", "Techno", "House", "Folk", "Soul", "Reggae", "Metal",
-  "Punk", "Blues", "Disco", "Funk", "Country", "Ambient", "Salsa", "Gospel", "Ska", "Grime", "Dub",
-  "Opera", "Tango", "Swing", "Bluegrass", "Polka", "Zydeco", "Fado", "Yodeling",
+  "Pop",
+  "R&B",
+  "Hip-hop",
+  "Jazz",
+  "Rock and roll",
+  "Techno",
+  "House",
+  "Folk",
+  "Soul",
+  "Reggae",
+  "Metal",
+  "Punk",
+  "Blues",
+  "Disco",
+  "Funk",
+  "Country",
+  "Ambient",
+  "Salsa",
+  "Gospel",
+  "Ska",
+  "Electronic dance music",
+  "Dub",
+  "Opera",
+  "Tango",
+  "Swing",
+  "Bluegrass",
+  "Polka",
+  "Zydeco",
+  "Fado",
+  "Yodeling",
 ]
+
+const abbreviations: Map<Text, Text> =
+  Map.of_pairs([("Rock and roll", "Rock"), ("Electronic dance music", "EDM")])
 
 // Each genre has a few spells of popularity, and those later in the list have smaller ones.
 fn plays() -> List<Series> {
@@ -27,15 +57,42 @@ fn plays() -> List<Series> {
       }
     }
 
-    series.push(Series { name, values, label: label_size(name) })
+    series.push(Series {
+      name,
+      values,
+      label: label_size([name]),
+      more_shapes: line_breaks(name).map(lines => label_size(lines)),
+      short_forms: short_names(name).map(short => label_size([short])),
+    })
   }
 
   series
 }
 
+// Each way to put a name on two lines, starting with the longest first line.
+fn line_breaks(name: Str) -> List<List<Text>> {
+  words = name.words().list()
+  var ways = List<List<Text>>()
+  for at in reverse 1..words.size { ways.push([words[..at].join(" "), words[at..].join(" ")]) }
+  ways
+}
+
+fn short_names(name: Str) -> List<Text> {
+  if abbreviations.get(name) is some(short) { [short] } else { [] }
+}
+
+fn lines_for(name: Str, form: Form) -> List<Text> {
+  match form {
+    :label => [name]
+    :more_shape(at) => line_breaks(name)[at]
+    :short_form(at) => [short_names(name)[at]]
+  }
+}
+
 // In a monospace font, a character is about 0.6 of the font's size across. The rest is a margin.
-fn label_size(name: Str) -> Extent {
-  Extent { width: (0.6 * F64(name.char_count()) + 1.0) * font_size, height: font_size }
+fn label_size(lines: [Text]) -> Extent {
+  longest = lines.map(line => line.char_count()).max() else panic("a label has a line")
+  Extent { width: (0.6 * F64(longest) + 1.0) * font_size, height: F64(lines.size) * font_size }
 }
 
 fn shape(band: Band, position: Int) -> Html {
@@ -49,22 +106,37 @@ fn shape(band: Band, position: Int) -> Html {
   "<polygon points='{points}' fill='{fill}'><title>{band.name}</title></polygon>\n"
 }
 
-fn label(band: Band) -> Html? {
-  box = try band.label
-  (x, y) = (box.x + box.width / 2.0, box.y + box.height / 2.0)
-  text: Html = "<text x='{x.to_fixed(2)}' y='{y.to_fixed(2)}'>{band.name}</text>\n"
-  text
+// A text element for each of the label's lines.
+fn label(band: Band) -> List<Html> {
+  box = band.label else return []
+  fit = band.fit else panic("a band with a label has a fit")
+  size = font_size * fit.zoom
+  x = (box.x + box.width / 2.0).to_fixed(2)
+
+  var texts = List<Html>()
+  for row, line in lines_for(band.name, fit.form) {
+    y = (box.y + (F64(row) + 0.5) * size).to_fixed(2)
+    texts.push("<text x='{x}' y='{y}' font-size='{size.to_fixed(2)}'>{line}</text>\n")
+  }
+
+  texts
 }
 
 fn main() {
-  options = Options { max_bands: 24, shared_label: label_size("Other") }
+  options = Options {
+    max_bands: 24,
+    shared_label: label_size(["Other"]),
+    min_zoom: 0.6,
+    max_zoom: 3.0,
+  }
+
   bands = streamgraph.lay_out(plays(), canvas, options).bands
   shapes = List.filled_by(bands.size, position => shape(bands[position], position))
-  labels = bands.filter_map(band => label(band))
+  labels = bands.flat_map(band => label(band))
 
   picture: Html = """
     <svg xmlns='http://www.w3.org/2000/svg' viewBox='0 0 {canvas.width} {canvas.height}'>
-    {shapes}<g font-family='monospace' font-size='{font_size}' text-anchor='middle' dominant-baseline='central'>
+    {shapes}<g font-family='monospace' text-anchor='middle' dominant-baseline='central'>
     {labels}</g>
     </svg>
     """
