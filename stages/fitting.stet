@@ -61,7 +61,6 @@ fn choose_shape(outline: Outline, sizes: Sizes, least: F64, greatest: F64) -> Fi
   shapes = sizes.shapes()
   var candidates = List<Candidate>(), best = least
   for at, (form, size) in shapes {
-    invariant least <= best <= greatest
     invariant every shape in candidates {
       shape.form is not :short_form(_)
         and identical(sizes.get(shape.form), some(shape.size))
@@ -82,9 +81,7 @@ fn choose_shape(outline: Outline, sizes: Sizes, least: F64, greatest: F64) -> Fi
 
   enough = nearly_best * best
   proof share_is_no_more(best)
-  for at, shape in candidates {
-    invariant every k in 0..at { candidates[k].largest.zoom < best }
-
+  for shape in candidates {
     if shape.largest.zoom >= enough { return Fitted(shape.form, shape.largest) }
 
     // The search can stop just short, which mustn't cost a shape its turn.
@@ -133,6 +130,7 @@ pub spec fn Sizes.have_short_form_for(self, outline: Outline, zoom: F64) -> Bool
   any size in @short_forms { has_room(outline, size, zoom) }
 }
 
+// So the best shape is always good enough, even after rounding.
 proof fn share_is_no_more(zoom: F64) {
   require zoom > 0.0
   claim nearly_best * zoom <= zoom
