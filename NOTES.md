@@ -1,7 +1,11 @@
 # Notes
 
 ## Open questions about the spec
-None.
+- Is it all right that two kinds of older caller need an edit to build? Zooms and shapes were to
+  leave every caller building, but they need new fields and new reasons for refusal, and Stet makes
+  a full pattern name them all. So a `match` on `Problem` with no `else` needs arms for
+  `bad_min_zoom` and `bad_max_zoom`, and a pattern that lists every field of a `Series`, `Options`
+  or `Band` needs a `..`. Other callers build as they are.
 
 ## Rules that must always hold
 1. A band is as thick as its value at every sample, on one scale that all the bands share.
@@ -41,6 +45,9 @@ None.
   it would have to touch a sloping edge.
 - A shape that has room at exactly nine tenths of the best one's zoom is good enough, even if the
   search for its own zoom fell short of that.
-, the bands are lines across the middle of the canvas, and the scale is 1.
+- A box with no height, or one so flat that rounding loses its height, can have room even in an
+  empty band. So with a `min_zoom` of about 1e-15 or less, an empty band may get a label too small
+  to see. Rounding can decide whether such a box has room, so its zoom may not be the greatest.
+- If every value is zero, the bands are lines across the middle of the canvas, and the scale is 1.
 - Values so far from the canvas's size that no float can hold the scale are refused. So is a canvas
   whose width or height is under about 2e-308.

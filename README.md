@@ -1,7 +1,8 @@
 # streamgraph
 A Stet package that lays out many series as a streamgraph: bands stacked like a river. You give it
 the series, the sizes of their labels and a canvas. It returns each band's outline, and a box for
-the label in each band that has room. The drawing is up to you.
+the label in each band that has room. Labels can zoom, change shape or be shortened to fit. The
+drawing is up to you.
 
 It folds the thinnest series into a shared band, puts the calm bands in the middle, swaps neighbors
 for as long as that lowers the wobble, and shifts the baseline at each step to flatten the slopes.
@@ -42,6 +43,10 @@ demo/main.stet draws thirty series as an SVG picture:
 - **Draw the edges as straight lines** between samples. A smoothed curve could cut into a label.
 - **A label** goes where its band has most height to spare, and may touch the edges, so include any
   margin in its size.
+- **`band.anchor()`** is a point for a line or a tooltip, with or without a label. It's halfway
+  between the edges at the sample where the band is drawn thickest. Of samples within a millionth of
+  that thickness, it takes the one nearest the middle of the canvas, and then the left one. It's
+  none if the band is drawn with no thickness anywhere.
 - **The stream can drift** up or down over a few seasonal cycles. It's then drawn thinner, to fit.
 - **Wobble** is how far the middles of the bands move from one sample to the next, squared and
   weighted by thickness. `layout.wobble` and `layout.wobble_as_given` report its root mean square,
@@ -54,16 +59,75 @@ demo/main.stet draws thirty series as an SVG picture:
 | `thin_share` | 0.02 | Folds the series whose peaks are under this share of the highest peak. 0 folds none. |
 | `max_bands` | none | Folds more of the thinnest, until there are this many bands, counting the shared one. |
 | `shared_name` | "Other" | Names the shared band. |
-| `shared_label` | none | The size of the shared band's label. Without it, that band gets no label. |
+| `shared_label` | none | The shared band's first shape. That band never takes a size from its series. |
+| `shared_more_shapes` | empty | Its other shapes. |
+| `shared_short_forms` | empty | Its short forms. |
+| `min_zoom` | 1 | The least zoom that a label may have. It has to be above 0 and at most 1. |
+| `max_zoom` | 1 | The greatest, which has to be finite and at least 1. |
 
-Sixty series of 1,000 samples take about 20 ms, and of 100,000 samples about 3 s.
+Sixty series of 1,000 samples take about 20 ms, and of 100,000 samples about 3 s. With zooms from
+0.6 to 3 and three shapes for each series, they take about 0.15 s and 15 s.
+
+## Labels that fit their bands
+A series' *shapes* are its `label` and then its `more_shapes`, such as its name on two lines. It may
+have `short_forms` too, such as an abbreviation. Each is a size, and each list is in your order of
+preference. Give any of the three without the others. With no size at all, there's no label.
+
+- A label's box is its size times its zoom. It takes the greatest zoom at which its band has room,
+  to within one part in 10,000, and exactly `max_zoom` if there's room for that.
+- Of the shapes that have room, the band uses the first whose zoom is at least nine tenths of the
+  best one's.
+- If no shape has room at `min_zoom`, it uses the first short form that has. That never grows past 1.
+
+A band with a label has a `fit` too. Its `form` says which text to set, and is `:label`,
+`:more_shape(at)` or `:short_form(at)`, where `at` is a position in that list, from 0. Multiply your
+font size by its `zoom`, and center the text in the box:
+
+```stet
+import charts/streamgraph { Extent, Options, Series }
+
+fn main() {
+  font_size = 14.0  // The sizes are measured at this.
+  film = Series {
+    name: "The Long Goodbye",
+    values: [0.0, 9.0, 2.0, 0.0],
+    label: Extent { width: 140.0, height: 14.0 },
+    more_shapes: [Extent { width: 70.0, height: 28.0 }],
+    short_forms: [Extent { width: 30.0, height: 14.0 }],
+  }
+
+  options = Options { min_zoom: 0.6, max_zoom: 3.0 }
+  for band in streamgraph.lay_out([film], Extent { width: 300.0, height: 200.0 }, options).bands {
+    if band.label is some(box) and band.fit is some(fit) {
+      lines: List<Text> = match fit.form {
+        :label => [band.name]
+        :more_shape(_) => ["The Long", "Goodbye"]
+        :short_form(_) => ["TLG"]
+      }
+
+      size = font_size * fit.zoom
+      for row, line in lines {
+        (x, y) = (box.x + box.width / 2.0, box.y + (F64(row) + 0.5) * size)
+        Console.print("set {line} at size {size.to_fixed(1)}, centered on {x.round()}, {y.round()}")
+      }
+    } else if band.anchor() is some(point) {
+      Console.print("point at {band.name} at {point.x.round()}, {point.y.round()}")
+    }
+  }
+}
+```
 
 ## What's proved
 These are `lay_out`'s claims, in streamgraph.stet. The words that they use are in rules.stet.
 
 Of every layout that it returns:
-- Every series is in exactly one band. A band has its own series' name, and its label has that
-  series' size. The shared band has the ones in the options.
+- Every series is in exactly one band. A band has its own series' name and label sizes. The shared
+  band has the ones in the options.
+- A band has a `fit` just if it has a label. The label's box is exactly the size that the fit names
+  times its zoom, and that zoom is within your limits.
+- If the search for a place finds one for any of a band's sizes at `min_zoom`, the band has a label.
+  If it finds one for a shape, no short form is used. A short form never grows past 1. That the
+  search finds a place whenever there's room is only tested.
 - There are no more than `max_bands` bands, and no folded series has a higher peak than one that
   keeps its own band.
 - Empty bands come after all the others, in the order given, with a shared one last.
@@ -88,11 +152,11 @@ ordinary input never is. The swaps come to an end.
 These proofs are about calls that return or fail. They don't rule out a panic.
 
 ## What's checked on every call
-A label's box is returned only if it passes a check that it lies inside its band. Only a bug could
-make it fail, so the call would then panic. That check is proved: a box that passes is within the
-band's two ends, and between its edges at every x across the box, whether or not there's a sample
-there. Between samples, an edge is the straight line as floats work it out, which can be a rounding
-error from the exact one.
+A label's box, at any zoom and in any form, is returned only if it passes a check that it lies
+inside its band. Only a bug could make it fail, so the call would then panic. That check is proved:
+a box that passes is within the band's two ends, and between its edges at every x across the box,
+whether or not there's a sample there. Between samples, an edge is the straight line as floats work
+it out, which can be a rounding error from the exact one.
 
 ## What's only tested
 - Thickness, and filling the canvas, for input that isn't ordinary, such as the largest and smallest
@@ -102,8 +166,13 @@ error from the exact one.
 - That the rest of the layout is exactly what it would be without the empty bands, by comparing the
   two.
 - That the samples are evenly spaced.
-- That a band with room for its label gets one, by comparing with a scan along the band, and where
-  in the band it goes.
+- That a place is found for a box whenever its band has room, by comparing with a scan along the
+  band, and where in the band it goes.
+- That a label's zoom is the greatest, and which of the shapes or of the short forms is used, by
+  comparing with a plain version.
+- That labels and zooms never change the order, the outlines, the scale or the wobble, by comparing
+  with the layout that has no labels.
+- Anchors.
 - How many series are folded, and so all that `thin_share` does, by comparing with a plain version.
   The options' defaults.
 - How calm is judged, and that calm bands start in the middle.
