@@ -1,11 +1,9 @@
 # Notes
 
 ## Open questions about the spec
-- Is it all right that two kinds of older caller need an edit to build? Zooms and shapes were to
-  leave every caller building, but they need new fields and new reasons for refusal, and Stet makes
-  a full pattern name them all. So a `match` on `Problem` with no `else` needs arms for
-  `bad_min_zoom` and `bad_max_zoom`, and a pattern that lists every field of a `Series`, `Options`
-  or `Band` needs a `..`. Other callers build as they are.
+- What should happen if the stream is too tall for the canvas at the scale that I give? It can't
+  keep both that scale and rule 6, so it's refused, as `scale_too_large`. The stream's height counts
+  its drift, so this can happen even if every sample's total would fit.
 
 ## Rules that must always hold
 1. A band is as thick as its value at every sample, on one scale that all the bands share.
@@ -22,6 +20,8 @@
 9. A label is never squashed: its box is the size that the band says it used, times the zoom that it
    reports, and that zoom is within my limits.
 10. Nothing about labels ever changes the bands' order, outlines, scale or wobble.
+11. Charts that are drawn with the same given scale show equal values equally thick.
+12. The scale never changes which series are folded, the bands' order or either wobble.
 
 ## Other rules that a user would notice
 - A lone thin series keeps its own band, since folding it would save nothing and lose its name.
@@ -48,6 +48,13 @@
 - A box with no height, or one so flat that rounding loses its height, can have room even in an
   empty band. So with a `min_zoom` of about 1e-15 or less, an empty band may get a label too small
   to see. Rounding can decide whether such a box has room, so its zoom may not be the greatest.
-- If every value is zero, the bands are lines across the middle of the canvas, and the scale is 1.
-- Values so far from the canvas's size that no float can hold the scale are refused. So is a canvas
-  whose width or height is under about 2e-308.
+- If every value is zero, the bands are lines across the middle of the canvas, and the scale is the
+  one given, or else 1.
+- With no scale given, values so far from the canvas's size that no float can hold the scale are
+  refused. A canvas whose width or height is under about 2e-308 always is.
+- A scale that I give has to be finite and above 0. It's reported exactly, and the stream is
+  centered. Giving back a reported scale draws the same outlines.
+- Rounding can make a stream that should just fit a little too tall, such as 0.7 at a scale of 100
+  on a canvas 70 high. So a given scale may be too large by a billionth for each sample and each
+  series that isn't all zeros, up to a millionth in all. The stream then exactly fills the canvas.
+- A new field or a new reason for refusal may need an edit in a caller that lists them all.
