@@ -13,6 +13,7 @@ spec fn can_be_drawn(series: [Series], canvas: Extent, options: Options) -> Bool
     and (every size in options.shared_short_forms { is_drawable_label(size) })
     and 0.0 < options.min_zoom <= 1.0
     and (options.max_zoom.is_finite() and options.max_zoom >= 1.0)
+    and (if options.scale is some(scale) { scale.is_finite() and scale > 0.0 } else { true })
 }
 
 spec fn are_drawable(series: [Series]) -> Bool {

@@ -47,6 +47,9 @@ pub data Options {
   // A label takes the greatest zoom, from the one to the other, at which its band has room for it.
   min_zoom: F64 = 1.0,  // Above 0, and at most 1.
   max_zoom: F64 = 1.0,  // Finite, and at least 1.
+  // Canvas units for each unit of value: finite, and above 0. With none, the stream fills the
+  // canvas's height.
+  scale: F64? = none,
 }
 
 pub data Layout {
@@ -87,6 +90,8 @@ pub type Problem =
   | out_of_scale
   | bad_min_zoom
   | bad_max_zoom
+  | bad_scale
+  | scale_too_large
 
 Problem is Shown {
   fn text(self) -> Text {
@@ -103,17 +108,24 @@ Problem is Shown {
       :out_of_scale => "the values are too large or too small for any scale to fit the canvas"
       :bad_min_zoom => "min_zoom has to be above 0 and at most 1"
       :bad_max_zoom => "max_zoom has to be finite and at least 1"
+      :bad_scale => "scale has to be finite and above 0"
+      :scale_too_large => "the stream is too tall for the canvas at that scale"
     }
   }
 }
 
-// Stacks the series so that they fill the canvas.
+// Stacks the series so that they fill the canvas, or are centered on it at the options' scale.
 pub fn lay_out(series: [Series], canvas: Extent, options: Options = Options {}) -> Layout
     fails Problem {
-  // What can't be drawn is refused, and nothing else is, unless no float can hold its scale.
+  // What can't be drawn is refused. Nothing else is, unless no float can hold the scale that fills
+  // the canvas, or the one that's given is too large.
   claim if not can_be_drawn(series, canvas, options) { fails }
-  claim if can_be_drawn(series, canvas, options) {
+  claim if can_be_drawn(series, canvas, options) and options.scale is none {
     succeeds or (fails :out_of_scale and not is_ordinary(series, canvas))
+  }
+
+  claim if can_be_drawn(series, canvas, options) and options.scale is not none {
+    succeeds or fails :scale_too_large
   }
 
   // Every series is in exactly one band, and the bands hold nothing else.
@@ -158,8 +170,10 @@ pub fn lay_out(series: [Series], canvas: Extent, options: Options = Options {}) 
     every band in result.bands { band.outline.is_on(canvas) }
   }
 
-  // The stream reaches the canvas's top and its bottom, so the scale isn't needlessly small.
-  claim if succeeds and is_ordinary(series, canvas) { fills_height(result.bands, canvas) }
+  // With no scale given, the stream reaches the canvas's top and its bottom.
+  claim if succeeds and is_ordinary(series, canvas) and options.scale is none {
+    fills_height(result.bands, canvas)
+  }
 
   // A label never leaves its band.
   claim if succeeds {
@@ -197,11 +211,16 @@ pub fn lay_out(series: [Series], canvas: Extent, options: Options = Options {}) 
   ordered = order.arrange(given, rows, samples - 1)
 
   edges = stack.edges_of(ordered, samples - 1)
-  view = Projection.fitting(edges, canvas.height)
+  full = Projection.fitting(edges, canvas.height)
+  (view, scale) = if options.scale is some(wanted) {
+    (full.at_scale(wanted, exponent) else fail :scale_too_large, wanted)
+  } else {
+    (full, full.scale(exponent) else fail :out_of_scale)
+  }
+
   spec working = Working { exponent, singles, given, drawn: ordered, edges, view }
   prove working.is_made_from(rows, samples)
   proof if is_ordinary(series, canvas) { span_is_fine(working, rows, samples) }
-  scale = view.scale(exponent) else fail :out_of_scale
   outlines = view.outlines(edges, canvas.width)
 
   var bands = List<Band>()
@@ -269,6 +288,7 @@ fn check_options(options: Options) fails Problem {
   if options.max_bands is some(limit) and limit < 1 { fail :bad_max_bands }
   if not (0.0 < options.min_zoom <= 1.0) { fail :bad_min_zoom }
   if not (1.0 <= options.max_zoom <= F64.max_value()) { fail :bad_max_zoom }
+  if options.scale is some(scale) and not (0.0 < scale <= F64.max_value()) { fail :bad_scale }
 }
 
 fn check_series(series: [Series]) fails Problem {

@@ -6,15 +6,20 @@ const small = Extent { width: 40.0, height: 8.0 }
 
 fn one(name: Str, values: [F64]) -> Series { Series { name, values, label: small } }
 
-// Checks the rules that every layout has to keep, from the outside.
+// Checks the rules that a layout which fills its canvas has to keep, from the outside.
 fn expect_rules(series: [Series], size: Extent, layout: Layout) {
-  expect layout.bands.flat_map(band => band.series).sorted() == List.filled_by(series.size, k => k)
-  expect layout.wobble <= layout.wobble_as_given
+  expect_drawn(series, size, layout)
   expect (layout.wobble - wobble_on_canvas(layout, size)).abs() <= 1e-8
   if series.any(given => given.values.any(value => value > 0.0)) {
     expect layout.bands[0].outline.top.has(0.0)
     expect layout.bands[layout.bands.size - 1].outline.bottom.has(size.height)
   }
+}
+
+// Those of them that hold at any scale.
+fn expect_drawn(series: [Series], size: Extent, layout: Layout) {
+  expect layout.bands.flat_map(band => band.series).sorted() == List.filled_by(series.size, k => k)
+  expect layout.wobble <= layout.wobble_as_given
 
   for k, band in layout.bands {
     Outline { xs, top, bottom } = band.outline
@@ -852,6 +857,98 @@ test "labels in any form stay inside, go where their boxes would, and change not
   }
 }
 
+// Lays the series out at a given scale, and checks the rules for that.
+fn scaled(
+  series: [Series],
+  scale: F64,
+  options: Options = Options {},
+  size: Extent = canvas,
+) -> Layout {
+  layout = lay_out(series, size, Options { ..options, scale })
+  expect_drawn(series, size, layout)
+  expect layout.scale == scale
+
+  above = layout.bands[0].outline.top.min() else panic("a band has samples")
+  lowest = layout.bands[layout.bands.size - 1].outline.bottom.max() else panic("a band has samples")
+  expect (above / size.height).is_near((size.height - lowest) / size.height, 1e-15)
+  layout
+}
+
+// Each edge from the top, to three places.
+fn edges(layout: Layout) -> List<List<F64>> {
+  lines = [layout.bands[0].outline.top].list() + layout.bands.map(band => band.outline.bottom)
+  lines.map(line => line.map(y => y.round_to(3)))
+}
+
+fn names(layout: Layout) -> Text { layout.bands.map(band => band.name).join(" ") }
+
+test "at a given scale, twice the value is twice as thick" {
+  expect edges(scaled(steady([1.0]), 20.0)) == [[40.0, 40.0], [60.0, 60.0]]
+  expect edges(scaled(steady([2.0]), 20.0)) == [[30.0, 30.0], [70.0, 70.0]]
+}
+
+test "labels and anchors go by the bands as they're drawn at the given scale" {
+  layout = scaled([diamond(sized(60.0, 20.0))], 50.0, zooms)
+  expect edges(layout) == [[50.0, 25.0, 50.0], [50.0, 75.0, 50.0]]
+  expect layout.bands[0].anchor() == Point { x: 150.0, y: 50.0 }
+  expect_about(layout.bands[0], 5.0 / 3.0, rect(100.0, 100.0 / 3.0, 100.0, 100.0 / 3.0))
+
+  tall = diamond(sized(60.0, 45.0))
+  expect scaled([tall], 50.0).bands[0].label is none
+  expect alone(tall, Options {}).label == rect(60.0, 45.0, 120.0, 27.5)
+}
+
+test "a label keeps its size, and may be exactly as high as a round scale makes its band" {
+  scale = F64(each(1..=100))
+  expect scaled([block(sized(40.0, scale))], scale).bands[0].label
+    == rect(40.0, scale, 130.0, 50.0 - scale / 2.0)
+}
+
+const crossing: List<Series> = [one("A", [3.0, 1.0]), one("B", [1.0, 3.0])]
+
+test "a stream that drifts is centered by its highest and lowest points" {
+  layout = scaled(crossing, 10.0)
+  expect names(layout) == "B A"
+  expect edges(layout) == [[35.0, 25.0], [45.0, 55.0], [75.0, 65.0]]
+
+  full = lay_out(crossing, canvas)
+  expect names(full) == "B A" and full.scale == 20.0
+  expect edges(full) == [[20.0, 0.0], [40.0, 60.0], [100.0, 80.0]]
+  expect scaled(crossing, 20.0) == full
+}
+
+test "a given scale leaves the order and both wobbles as they were" {
+  (layout, full) = (scaled(abc + [zeros("D")], 5.0), lay_out(abc + [zeros("D")], canvas))
+  expect names(layout) == "A C B D"
+  expect edges(layout)
+    == [[20.0, 30.921], [45.0, 35.921], [50.0, 60.921], [80.0, 65.921], [80.0, 65.921]]
+  expect (layout.wobble.to_fixed(4), layout.wobble_as_given.to_fixed(4)) == ("0.0201", "0.1841")
+  expect (layout.wobble, layout.wobble_as_given) == (full.wobble, full.wobble_as_given)
+}
+
+test "the shared band is drawn at the given scale" {
+  layout = scaled(whale_and_minnows(), 0.5)
+  expect names(layout) == "Other A"
+  expect edges(layout) == [[25.0, 25.0], [27.0, 27.0], [75.0, 75.0]]
+}
+
+test "the given scale is reported even if every value is zero" {
+  layout = scaled([zeros("A"), zeros("B")], each(7.0, F64.from_bits(1), F64.max_value()))
+  expect edges(layout) == [[50.0, 50.0], [50.0, 50.0], [50.0, 50.0]]
+  expect layout.bands.all(band => band.anchor() is none)
+}
+
+test "a scale has to be finite and above 0" {
+  scale = each(0.0, -0.0, -1.0, F64.nan(), F64.infinity())
+  expect lay_out([each(block(none), zeros("A"))], canvas, Options { scale }) fails :bad_scale
+}
+
+test "a scale is refused if the stream would leave the canvas, if only by its drift" {
+  // Each sample's total would fit at a scale of 25.
+  scale = each(20.000001, 25.0, 1000.0, F64.max_value())
+  expect lay_out(crossing, canvas, Options { scale }) fails :scale_too_large
+}
+
 fn reason(problem: Problem) -> Text { "{problem}" }
 
 test reason {
@@ -867,4 +964,6 @@ test reason {
   :out_of_scale        => "the values are too large or too small for any scale to fit the canvas"
   :bad_min_zoom        => "min_zoom has to be above 0 and at most 1"
   :bad_max_zoom        => "max_zoom has to be finite and at least 1"
+  :bad_scale           => "scale has to be finite and above 0"
+  :scale_too_large     => "the stream is too tall for the canvas at that scale"
 }

@@ -1,4 +1,4 @@
-// Stretches stacked edges to fill the canvas.
+// Stretches stacked edges to fill the canvas, or to a given scale.
 
 part proofs/projection
 
@@ -7,8 +7,9 @@ import ./powers { two_to }
 import ./stack { is_stacked }
 import ./units { Exponent }
 
-// Takes the positions from low to low + span, in the layers' unit, to those from 0 to height.
-pub data Projection { low: Int, span: Int, height: F64 }
+// Takes the positions from low to low + span, in the layers' unit, to a stretch of this length in
+// the middle of the canvas's height.
+pub data Projection { low: Int, span: Int, length: F64, height: F64 }
 
 pub fn Projection.fitting(edges: [List<Int>], height: F64) -> Projection {
   claim identical(result.height, height)
@@ -16,20 +17,36 @@ pub fn Projection.fitting(edges: [List<Int>], height: F64) -> Projection {
 
   low = edges[0].min() else panic("there's at least one sample")
   high = edges[edges.size - 1].max() else panic("there's at least one sample")
-  Projection { low, span: high - low, height }
+  Projection { low, span: high - low, length: height, height }
+}
+
+// The same positions at a given scale, where a unit is 2^exponent. It's none if they don't fit.
+pub fn Projection.at_scale(self, scale: F64, exponent: Exponent) -> Projection? {
+  if @span == 0 { return self }
+
+  // Both are heights of one unit, divided by 2^power to keep them in a float's range. They're equal
+  // if the scale is the one that `scale` gives.
+  (_, power) = @height.frexp()
+  wanted = scale.ldexp(exponent - power)
+  filling = @height.ldexp(-power) / F64(@span)
+  if wanted > filling { return none }
+
+  length = if wanted < filling { (wanted * F64(@span)).ldexp(power) } else { @height }
+  Projection { ..self, length }
 }
 
 fn Projection.y(self, position: Int) -> F64 {
   claim if @low <= position <= @low + @span { identical(result, @y_for(position)) }
 
-  if @span == 0 { @height / 2.0 } else { part_of(@height, position - @low, @span) }
+  if @span == 0 { return @height / 2.0 }
+  (@height - @length) / 2.0 + part_of(@length, position - @low, @span)
 }
 
 // Dividing first keeps rounding from carrying a position past the canvas's edge.
 fn part_of(length: F64, part: Int, whole: Int) -> F64 { length * (F64(part) / F64(whole)) }
 
-// The canvas height for a value of 1, where a unit is 2^exponent. It's none if no float holds that
-// accurately. When every value is zero, any scale is right, and this gives 1.
+// The scale that fills the canvas: its height for a value of 1, where a unit is 2^exponent. It's
+// none if no float holds that accurately. When every value is zero, any is right, and this gives 1.
 pub fn Projection.scale(self, exponent: Exponent) -> F64? {
   claim if @is_ordinary(exponent) {
     result is some(scale) and @is_scale(scale, two_to(-exponent))
@@ -94,7 +111,7 @@ pub spec fn Projection.draws(self, outline: Outline, upper: [Int], lower: [Int])
 // Where a position that the projection covers is on the canvas.
 pub spec fn Projection.y_for(self, position: Int) -> F64 {
   if @span <= 0 { return @height / 2.0 }
-  @height * (F64(max(0, min(position - @low, @span))) / F64(@span))
+  (@height - @length) / 2.0 + @length * (F64(max(0, min(position - @low, @span))) / F64(@span))
 }
 
 pub spec fn Projection.covers(self, edges: [List<Int>]) -> Bool {
