@@ -213,7 +213,9 @@ pub fn lay_out(series: [Series], canvas: Extent, options: Options = Options {}) 
   edges = stack.edges_of(ordered, samples - 1)
   full = Projection.fitting(edges, canvas.height)
   (view, scale) = if options.scale is some(wanted) {
-    (full.at_scale(wanted, exponent) else fail :scale_too_large, wanted)
+    // The baseline is rounded at each sample, and so is each series that isn't all zeros.
+    roundings = samples + singles.count(layer => not layer.is_empty(rows))
+    (full.at_scale(wanted, exponent, roundings) else fail :scale_too_large, wanted)
   } else {
     (full, full.scale(exponent) else fail :out_of_scale)
   }

@@ -949,6 +949,50 @@ test "a scale is refused if the stream would leave the canvas, if only by its dr
   expect lay_out(crossing, canvas, Options { scale }) fails :scale_too_large
 }
 
+test "a stream that should just fit isn't refused because its values were rounded up" {
+  size = sized(300.0, 70.0)
+  expect lay_out(steady([0.7]), size).scale < 100.0
+  expect edges(scaled(steady([0.7]), 100.0, size: size)) == [[0.0, 0.0], [70.0, 70.0]]
+}
+
+// The roundings all add up, so a band may be out by more than its own share of them.
+fn expect_just_fits(series: [Series], total: F64) {
+  options = Options { thin_share: 0.0 }
+  scale = canvas.height / total
+  layout = lay_out(series, canvas, Options { ..options, scale })
+  expect layout.scale == scale
+
+  rounding = 1e-9 * F64(series.size + series[0].values.size) * canvas.height
+  for band in layout.bands {
+    for at, value in series[band.series[0]].values {
+      (top, bottom) = (band.outline.top[at], band.outline.bottom[at])
+      expect 0.0 <= top and bottom <= canvas.height
+      expect (bottom - top).is_near(value * scale, rounding)
+    }
+  }
+}
+
+test "steady series fit at the canvas's height over their total" (first: u16, tenths: List<u16>) {
+  values = [F64(first) / 10.0 + 0.1].list() + tenths.map(n => F64(n) / 10.0)
+  expect_just_fits(steady(values), values.sum())
+  expect_just_fits(steady(List.filled(60, values[0])), 60.0 * values[0])
+}
+
+test "a lone series fits at the canvas's height over its peak" (cycle: [Percent; 3]) {
+  values = List.filled_by(each(3, 300), at => F64(cycle[at % 3]) / 100.0)
+  expect_just_fits([one("lone", values)], values.max() else panic("it has values"))
+}
+
+test "no more is allowed for rounding than a millionth, or for empty bands" {
+  long = [one("long", List.filled(5000, 1.0))]
+  expect lay_out(long, canvas, Options { scale: 100.00009 }).scale == 100.00009
+  expect lay_out(long, canvas, Options { scale: 100.00011 }) fails :scale_too_large
+
+  series = steady([1.0]) + List.filled(each(0, 50), zeros("empty"))
+  expect lay_out(series, canvas, Options { scale: 100.00000029 }).scale == 100.00000029
+  expect lay_out(series, canvas, Options { scale: 100.00000031 }) fails :scale_too_large
+}
+
 fn reason(problem: Problem) -> Text { "{problem}" }
 
 test reason {

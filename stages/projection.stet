@@ -7,6 +7,12 @@ import ./powers { two_to }
 import ./stack { is_stacked }
 import ./units { Exponent }
 
+// Half a unit is under this share of the stream's height.
+const one_rounding = 1e-9
+
+// However many roundings there were, a band is never drawn thinner by more than this share.
+const most_rounding = 1e-6
+
 // Takes the positions from low to low + span, in the layers' unit, to a stretch of this length in
 // the middle of the canvas's height.
 pub data Projection { low: Int, span: Int, length: F64, height: F64 }
@@ -21,7 +27,9 @@ pub fn Projection.fitting(edges: [List<Int>], height: F64) -> Projection {
 }
 
 // The same positions at a given scale, where a unit is 2^exponent. It's none if they don't fit.
-pub fn Projection.at_scale(self, scale: F64, exponent: Exponent) -> Projection? {
+// Each of the roundings that led to them may have added half a unit, so if they're too tall by no
+// more than that explains, they fill the canvas.
+pub fn Projection.at_scale(self, scale: F64, exponent: Exponent, roundings: Size) -> Projection? {
   if @span == 0 { return self }
 
   // Both are heights of one unit, divided by 2^power to keep them in a float's range. They're equal
@@ -29,7 +37,7 @@ pub fn Projection.at_scale(self, scale: F64, exponent: Exponent) -> Projection? 
   (_, power) = @height.frexp()
   wanted = scale.ldexp(exponent - power)
   filling = @height.ldexp(-power) / F64(@span)
-  if wanted > filling { return none }
+  if wanted > filling * (1.0 + min(F64(roundings) * one_rounding, most_rounding)) { return none }
 
   length = if wanted < filling { (wanted * F64(@span)).ldexp(power) } else { @height }
   Projection { ..self, length }
