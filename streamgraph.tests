@@ -71,7 +71,10 @@ fn expect_anchored(band: Band) {
       if (most - thickness[at]) / most > 1e-6 { continue }
 
       expect anchor.x == xs[at] and top[at] <= anchor.y <= bottom[at]
-      expect (anchor.y - top[at]).is_near(bottom[at] - anchor.y, 1e-6 * most)
+
+      // If a band is only a few floats thick, there may be none that's exactly halfway.
+      one_float = bottom[at] - bottom[at].nextafter(0.0)
+      expect (anchor.y - top[at]).is_near(bottom[at] - anchor.y, max(1e-6 * most, one_float))
       return
     }
   }
@@ -991,6 +994,100 @@ test "no more is allowed for rounding than a millionth, or for empty bands" {
   series = steady([1.0]) + List.filled(each(0, 50), zeros("empty"))
   expect lay_out(series, canvas, Options { scale: 100.00000029 }).scale == 100.00000029
   expect lay_out(series, canvas, Options { scale: 100.00000031 }) fails :scale_too_large
+}
+
+// What no scale may change.
+fn arrangement(layout: Layout) -> (List<List<Int>>, F64, F64) {
+  (layout.bands.map(band => band.series), layout.wobble, layout.wobble_as_given)
+}
+
+test "a smaller scale only shrinks the picture toward the middle, and a larger one is refused" (
+  rows: [[Level; 5]; 6],
+  eighths: Level,
+  max_bands: Limit?,
+  percent: Percent,
+) {
+  series = rows.map(row => one("any", row.map(level => F64(level) / 10.0)))
+  options = Options { ..zooms, thin_share: F64(eighths) / 8.0, max_bands }
+  full = lay_out(series, canvas, options)
+  expect scaled(series, full.scale, options) == full
+
+  share = F64(percent) / 100.0
+  layout = scaled(series, share * full.scale, options)
+  expect arrangement(layout) == arrangement(full)
+  for k, band in layout.bands {
+    for at, corner in band.outline.polygon() {
+      was = full.bands[k].outline.polygon()[at]
+      expect corner.x == was.x and corner.y.is_near(50.0 + share * (was.y - 50.0), 1e-12)
+    }
+  }
+
+  if series.any(given => given.values.any(value => value > 0.0)) {
+    larger = Options { ..options, scale: full.scale * each(1.0000001, 1.0 + share) }
+    expect lay_out(series, canvas, larger) fails :scale_too_large
+  }
+}
+
+test "charts on one scale show equal values equally thick, whatever else they hold" (
+  cents: [u8; 4],
+  few: [[u8; 4]; 1],
+  many: [[u16; 4]; 5],
+) {
+  common = one("common", cents.map(n => F64(n) / 100.0))
+  options = Options { thin_share: 0.0 }
+  charts = [
+    (few.map(row => one("few", row.map(n => F64(n) / 100.0))) + [common], sized(300.0, 100.0)),
+    (many.map(row => one("many", row.map(n => F64(n) / 100.0))) + [common], sized(40.0, 250.0)),
+  ]
+
+  scales = charts.map(((series, size)) => lay_out(series, size, options).scale)
+  thickness = charts.map(((series, size)) => {
+    bands = scaled(series, min(scales[0], scales[1]), options, size).bands
+    band = bands.first_where(one => one.name == "common") else panic("nothing is folded")
+    List.filled_by(4, at => band.outline.bottom[at] - band.outline.top[at])
+  })
+
+  for at in 0..4 {
+    expect thickness[0][at].is_near(thickness[1][at], 1e-9 * (100.0 + 250.0))
+  }
+}
+
+test "any floats at any scale are drawn to it, unless it's larger than the one that fills" (
+  rows: [[F64; 3]; 2],
+  size: Extent,
+  scale: F64,
+) {
+  series = rows.map(row => one("any", row.map(value => value.abs())))
+  canvas_size = sized(size.width.abs(), size.height.abs())
+  full = lay_out(series, canvas_size) catch _ { return }
+  expect scaled(series, full.scale, size: canvas_size) == full
+
+  for less in [scale.abs(), full.scale.nextafter(0.0), full.scale / 3.0] {
+    if 0.0 < less <= full.scale {
+      expect arrangement(scaled(series, less, size: canvas_size)) == arrangement(full)
+    }
+  }
+}
+
+test "a given scale draws on the largest and smallest canvases" {
+  length = each(F64.smallest_normal(), F64.max_value())
+  size = sized(length, length)
+  series = [one("wedge", [length, length / 2.0, 0.0]), one("sliver", [0.0, length / 7.0, 0.0])]
+  full = lay_out(series, size)
+  expect scaled(series, full.scale, size: size) == full
+  expect arrangement(scaled(series, full.scale / 3.0, size: size)) == arrangement(full)
+  expect lay_out(series, size, Options { scale: 2.0 * full.scale }) fails :scale_too_large
+}
+
+test "a given scale draws values for which no float holds the scale that fills" {
+  dust = [one("dust", [1e-320, 0.0])]
+  expect edges(scaled(dust, each(1.0, F64.max_value()))) == [[50.0, 50.0], [50.0, 50.0]]
+
+  (giants, size) = (steady([F64.max_value(), F64.max_value()]), sized(300.0, 1.0))
+  expect lay_out(giants, size) fails :out_of_scale
+  expect edges(scaled(giants, (1.0).ldexp(-1026), size: size))
+    == [[0.25, 0.25], [0.5, 0.5], [0.75, 0.75]]
+  expect lay_out(giants, size, Options { scale: each(1e-308, 1.0) }) fails :scale_too_large
 }
 
 fn reason(problem: Problem) -> Text { "{problem}" }
