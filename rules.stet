@@ -40,6 +40,19 @@ spec fn is_ordinary(series: [Series], canvas: Extent) -> Bool {
     and projection.is_ordinary_height(canvas.height)
 }
 
+// No scale is given, or one of at least 1e-24.
+spec fn has_ordinary_scale(options: Options) -> Bool {
+  if options.scale is some(scale) { projection.is_ordinary_scale(scale) } else { true }
+}
+
+// The stream fills the canvas, on a scale that the reported one is over by a millionth at most.
+spec fn only_just_fits(layout: Layout, series: [Series], canvas: Extent) -> Bool {
+  fills_height(layout.bands, canvas) and any filling: F64 {
+    projection.is_just_over(layout.scale, filling)
+      and every band in layout.bands { is_to_scale(band, series, filling, canvas) }
+  }
+}
+
 spec fn is_to_scale(band: Band, series: [Series], scale: F64, canvas: Extent) -> Bool {
   (every one in series { one.values.size == band.outline.xs.size })
     and every sample in 0..band.outline.xs.size {

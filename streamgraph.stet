@@ -141,10 +141,15 @@ pub fn lay_out(series: [Series], canvas: Extent, options: Options = Options {}) 
   // There are never more bands than the caller allows.
   claim if succeeds and options.max_bands is some(limit) { result.bands.size <= limit }
 
-  // At every sample, each band is as thick as its value on the one scale.
-  claim if succeeds and is_ordinary(series, canvas) {
-    every band in result.bands { is_to_scale(band, series, result.scale, canvas) }
+  // At every sample, each band is as thick as its value on the one scale. A given scale at which
+  // the stream fills the canvas is allowed a little more for rounding.
+  claim if succeeds and is_ordinary(series, canvas) and has_ordinary_scale(options) {
+    (every band in result.bands { is_to_scale(band, series, result.scale, canvas) })
+      or (options.scale is not none and only_just_fits(result, series, canvas))
   }
+
+  // A scale that's given is the one that's reported.
+  claim if succeeds and options.scale is some(wanted) { result.scale == wanted }
 
   // Neighbors meet exactly.
   claim if succeeds {
@@ -212,6 +217,9 @@ pub fn lay_out(series: [Series], canvas: Extent, options: Options = Options {}) 
 
   edges = stack.edges_of(ordered, samples - 1)
   full = Projection.fitting(edges, canvas.height)
+  spec filled = Working { exponent, singles, given, drawn: ordered, edges, view: full }
+  prove filled.is_made_from(rows, samples)
+  proof if is_ordinary(series, canvas) { span_is_fine(filled, rows, samples) }
   (view, scale) = if options.scale is some(wanted) {
     // The baseline is rounded at each sample, and so is each series that isn't all zeros.
     roundings = samples + singles.count(layer => not layer.is_empty(rows))
@@ -220,9 +228,8 @@ pub fn lay_out(series: [Series], canvas: Extent, options: Options = Options {}) 
     (full, full.scale(exponent) else fail :out_of_scale)
   }
 
-  spec working = Working { exponent, singles, given, drawn: ordered, edges, view }
+  spec working = Working { ..filled, view }
   prove working.is_made_from(rows, samples)
-  proof if is_ordinary(series, canvas) { span_is_fine(working, rows, samples) }
   outlines = view.outlines(edges, canvas.width)
 
   var bands = List<Band>()
@@ -246,15 +253,23 @@ pub fn lay_out(series: [Series], canvas: Extent, options: Options = Options {}) 
     wobble_as_given: yardstick.typical_movement(before),
   }
 
+  proof thinnest_are_folded(layout.bands, ordered, series)
   proof empty_bands_are_last(layout.bands, ordered, series)
   prove holders(ordered, 0) == 1
   prove working.is_drawn_as(layout.bands, samples - 1)
   prove working.is_improvement(samples - 1)
   prove working.is_reported_in(layout, yardstick, samples - 1)
   prove working.explains(layout, series)
-  proof if is_ordinary(series, canvas) {
-    bands_are_to_scale(working, layout.bands, series, scale, canvas)
-    bands_fill_height(working, layout.bands, samples - 1, canvas)
+  proof if is_ordinary(series, canvas) and has_ordinary_scale(options) {
+    if identical(view, full) {
+      bands_fill_height(working, layout.bands, samples - 1, canvas)
+    }
+
+    if view.is_scale(scale, powers.two_to(-exponent)) {
+      bands_are_to_scale(working, layout.bands, series, scale, canvas)
+    } else {
+      bands_only_just_fit(working, layout, series, canvas)
+    }
   }
 
   layout

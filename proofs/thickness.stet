@@ -27,6 +27,7 @@ proof fn bands_fill_height(working: Working, bands: [Band], steps: Int, canvas: 
   require working.is_drawn_as(bands, steps) and working.view.is_reached_by(working.edges)
   require bands.size > 0 and working.view.span > 0
   require is_usable_length(canvas.height) and identical(working.view.height, canvas.height)
+  require identical(working.view.length, canvas.height)
 
   claim fills_height(bands, canvas)
 
@@ -43,7 +44,7 @@ proof fn bands_are_to_scale(
   require is_ordinary(series, canvas) and identical(working.view.height, canvas.height)
   require working.is_made_from(series.map(one => one.values), series[0].values.size)
   require working.is_drawn_as(bands, series[0].values.size - 1)
-  require working.view.is_ordinary(working.exponent)
+  require working.view.is_ordinary(working.exponent) and working.view.is_within()
   require working.view.is_scale(scale, powers.two_to(-working.exponent))
 
   claim every band in bands { is_to_scale(band, series, scale, canvas) }
@@ -64,6 +65,20 @@ proof fn bands_are_to_scale(
       scale,
     )
   }
+}
+
+proof fn bands_only_just_fit(working: Working, layout: Layout, series: [Series], canvas: Extent) {
+  spec filling = working.view.exact_scale(powers.two_to(-working.exponent))
+
+  require is_ordinary(series, canvas) and identical(working.view.height, canvas.height)
+  require working.is_made_from(series.map(one => one.values), series[0].values.size)
+  require working.is_drawn_as(layout.bands, series[0].values.size - 1)
+  require working.view.is_ordinary(working.exponent) and working.view.is_within()
+  require fills_height(layout.bands, canvas) and projection.is_just_over(layout.scale, filling)
+
+  claim only_just_fits(layout, series, canvas)
+
+  bands_are_to_scale(working, layout.bands, series, filling, canvas)
 }
 
 proof fn layer_is_close(working: Working, series: [Series], layer: Layer, sample: Int) {

@@ -13,7 +13,7 @@ pub spec fn two_to(n: Int) -> F64 {
 }
 
 pub proof fn ldexp_multiplies(x: F64, n: Int) {
-  require 0.0 <= x <= 1e20 and -limit <= n <= limit
+  require 0.0 <= x <= F64.max_value() and -limit <= n <= limit
   claim x.ldexp(n) == x * two_to(n)
 }
 

@@ -18,7 +18,7 @@ const most_rounding = 1e-6
 pub data Projection { low: Int, span: Int, length: F64, height: F64 }
 
 pub fn Projection.fitting(edges: [List<Int>], height: F64) -> Projection {
-  claim identical(result.height, height)
+  claim identical(result.height, height) and identical(result.length, height)
   claim if is_stacked(edges) { result.covers(edges) and result.is_reached_by(edges) }
 
   low = edges[0].min() else panic("there's at least one sample")
@@ -30,6 +30,21 @@ pub fn Projection.fitting(edges: [List<Int>], height: F64) -> Projection {
 // Each of the roundings that led to them may have added half a unit, so if they're too tall by no
 // more than that explains, they fill the canvas.
 pub fn Projection.at_scale(self, scale: F64, exponent: Exponent, roundings: Size) -> Projection? {
+  proved require is_usable_length(@height) and identical(@length, @height)
+  proved require 0.0 < scale <= F64.max_value() and roundings >= 1
+  claim if result is some(view) {
+    view.low == @low and view.span == @span and identical(view.height, @height) and view.is_within()
+  }
+
+  spec rate = two_to(-exponent)
+
+  claim if @is_ordinary(exponent) and is_ordinary_scale(scale) and result is some(view) {
+    view.is_scale(scale, rate)
+      or (identical(view, self) and is_just_over(scale, @exact_scale(rate)))
+  }
+
+  claim if @is_ordinary(exponent) and result is none { scale > @exact_scale(rate) }
+
   if @span == 0 { return self }
 
   // Both are heights of one unit, divided by 2^power to keep them in a float's range. They're equal
@@ -37,17 +52,32 @@ pub fn Projection.at_scale(self, scale: F64, exponent: Exponent, roundings: Size
   (_, power) = @height.frexp()
   wanted = scale.ldexp(exponent - power)
   filling = @height.ldexp(-power) / F64(@span)
-  if wanted > filling * (1.0 + min(F64(roundings) * one_rounding, most_rounding)) { return none }
+  spare = min(F64(roundings) * one_rounding, most_rounding)
+  proof if @is_ordinary(exponent) { given_scale_is_close(self, scale, exponent, spare) }
+  if wanted > filling * (1.0 + spare) { return none }
+  if wanted >= filling { return self }
 
-  length = if wanted < filling { (wanted * F64(@span)).ldexp(power) } else { @height }
-  Projection { ..self, length }
+  view = Projection { ..self, length: (wanted * F64(@span)).ldexp(power) }
+  if not view.is_within() {
+    panic("below the scale that fills it, a stream is on the canvas")
+  }
+
+  view
+}
+
+// The space above the stream, and below it.
+pub fn Projection.margin(self) -> F64 { (@height - @length) / 2.0 }
+
+// Whether the stream's highest and lowest points are on the canvas.
+pub fn Projection.is_within(self) -> Bool {
+  0.0 <= @length <= @height and 0.0 <= @margin() and @margin() + @length <= @height
 }
 
 fn Projection.y(self, position: Int) -> F64 {
   claim if @low <= position <= @low + @span { identical(result, @y_for(position)) }
 
   if @span == 0 { return @height / 2.0 }
-  (@height - @length) / 2.0 + part_of(@length, position - @low, @span)
+  @margin() + part_of(@length, position - @low, @span)
 }
 
 // Dividing first keeps rounding from carrying a position past the canvas's edge.
@@ -56,6 +86,7 @@ fn part_of(length: F64, part: Int, whole: Int) -> F64 { length * (F64(part) / F6
 // The scale that fills the canvas: its height for a value of 1, where a unit is 2^exponent. It's
 // none if no float holds that accurately. When every value is zero, any is right, and this gives 1.
 pub fn Projection.scale(self, exponent: Exponent) -> F64? {
+  proved require identical(@length, @height)
   claim if @is_ordinary(exponent) {
     result is some(scale) and @is_scale(scale, two_to(-exponent))
   }
@@ -73,7 +104,7 @@ pub fn is_usable_length(length: F64) -> Bool { F64.smallest_normal() <= length <
 
 // Returns the outline between each edge and the next.
 pub fn Projection.outlines(self, edges: [List<Int>], width: F64) -> List<Outline> {
-  proved require is_usable_length(width) and is_usable_length(@height)
+  proved require is_usable_length(width) and is_usable_length(@height) and @is_within()
   proved require is_stacked(edges) and @covers(edges) and edges[0].size >= 2
   claim result.size == edges.size - 1
   claim every k in 1..result.size { identical(result[k - 1].bottom, result[k].top) }
@@ -119,7 +150,7 @@ pub spec fn Projection.draws(self, outline: Outline, upper: [Int], lower: [Int])
 // Where a position that the projection covers is on the canvas.
 pub spec fn Projection.y_for(self, position: Int) -> F64 {
   if @span <= 0 { return @height / 2.0 }
-  (@height - @length) / 2.0 + @length * (F64(max(0, min(position - @low, @span))) / F64(@span))
+  @margin() + @length * (F64(max(0, min(position - @low, @span))) / F64(@span))
 }
 
 pub spec fn Projection.covers(self, edges: [List<Int>]) -> Bool {
@@ -141,8 +172,17 @@ pub spec fn Projection.is_ordinary(self, exponent: Exponent) -> Bool {
 
 pub spec fn is_ordinary_height(height: F64) -> Bool { 1e-9 <= height <= 1e9 }
 
+pub spec fn is_ordinary_scale(scale: F64) -> Bool { scale >= 1e-24 }
+
 // The scale is the height of one unit, times the rate of units for a value of 1.
 pub spec fn Projection.is_scale(self, scale: F64, rate: F64) -> Bool {
-  exact = @height / F64(@span) * rate
+  exact = @exact_scale(rate)
   1e-58 <= scale <= 1e30 and (scale - exact).abs() <= 1e-14 * exact
+}
+
+pub spec fn Projection.exact_scale(self, rate: F64) -> F64 { @length / F64(@span) * rate }
+
+// A scale is the one that fills the canvas, or above that by no more than about a millionth.
+pub spec fn is_just_over(scale: F64, filling: F64) -> Bool {
+  filling * (1.0 - 1e-14) <= scale <= filling * (1.0 + 1.001e-6)
 }

@@ -3,23 +3,24 @@
 part of projection
 
 proof fn keeps_order(view: Projection, upper: Int, lower: Int) {
-  require is_usable_length(view.height) and view.low <= upper <= lower <= view.low + view.span
+  require is_usable_length(view.height) and view.is_within()
+  require view.low <= upper <= lower <= view.low + view.span
   claim 0.0 <= view.y(upper) <= view.y(lower) <= view.height
 
   if view.span > 0 {
-    parts_keep_order(view.height, upper - view.low, lower - view.low, view.span)
+    parts_keep_order(view.length, upper - view.low, lower - view.low, view.span)
   }
 }
 
 pub proof fn ends_are_exact(view: Projection) {
-  require is_usable_length(view.height) and view.span > 0
+  require is_usable_length(view.height) and identical(view.length, view.height) and view.span > 0
   claim view.y_for(view.low) == 0.0 and view.y_for(view.low + view.span) == view.height
 
   parts_keep_order(view.height, 0, view.span, view.span)
 }
 
 proof fn parts_keep_order(length: F64, less: Int, more: Int, whole: Int) {
-  require is_usable_length(length) and 0 <= less <= more <= whole and whole > 0
+  require 0.0 <= length <= F64.max_value() and 0 <= less <= more <= whole and whole > 0
   claim 0.0 <= part_of(length, less, whole) <= part_of(length, more, whole) <= length
   claim part_of(length, 0, whole) == 0.0 and part_of(length, whole, whole) == length
 
@@ -28,7 +29,7 @@ proof fn parts_keep_order(length: F64, less: Int, more: Int, whole: Int) {
 }
 
 proof fn scale_is_close(view: Projection, exponent: Exponent) {
-  require view.is_ordinary(exponent)
+  require view.is_ordinary(exponent) and identical(view.length, view.height)
 
   spec power = view.height.frexp().1
   spec share = view.height.ldexp(-power) / F64(view.span)
@@ -44,10 +45,125 @@ proof fn scale_is_close(view: Projection, exponent: Exponent) {
 
 proof fn regroups(view: Projection, a: F64, b: F64) {
   require is_ordinary_height(view.height) and view.span >= 536_000_000
+  require identical(view.length, view.height)
   require 1e-29 <= a <= 1e29 and 1e-29 <= b <= 1e29 and 1e-29 <= a * b <= 1e29
   require 0.49 <= view.height * a <= 1.01
 
   claim view.is_scale(view.height * a / F64(view.span) * b, a * b)
+}
+
+// Comparing the heights of a unit, as `at_scale` does, comes to the same as comparing the scales.
+proof fn given_scale_is_close(view: Projection, scale: F64, exponent: Exponent, spare: F64) {
+  require view.is_ordinary(exponent) and identical(view.length, view.height)
+  require 0.0 < scale <= F64.max_value() and 1e-9 <= spare <= 1e-6
+
+  spec (power, rate) = (view.height.frexp().1, two_to(-exponent))
+  spec wanted = scale.ldexp(exponent - power)
+  spec filling = view.height.ldexp(-power) / F64(view.span)
+  spec smaller = Projection { ..view, length: (wanted * F64(view.span)).ldexp(power) }
+
+  claim if wanted > filling * (1.0 + spare) {
+    scale > view.exact_scale(rate)
+  } else if wanted >= filling {
+    is_just_over(scale, view.exact_scale(rate))
+  } else {
+    not is_ordinary_scale(scale) or smaller.is_scale(scale, rate)
+  }
+
+  spec (down, up, shift) = (two_to(-power), two_to(power), two_to(exponent - power))
+  powers.frexp_brackets(view.height)
+  powers.ldexp_multiplies(view.height, -power)
+  powers.ldexp_multiplies(scale, exponent - power)
+  powers.powers_add(exponent - power, -exponent)
+  powers.powers_add(power, -power)
+  prove two_to(0) == 1.0
+  if scale > 1e30 {
+    prove scale * shift >= 1e30 * shift
+    prove wanted >= 9.0 and 0.0 <= filling <= 1e-8
+    prove view.exact_scale(rate) <= 1e30
+  } else {
+    scales_compare(view.height, F64(view.span), scale, spare, shift, rate, down)
+    if wanted < filling and is_ordinary_scale(scale) {
+      powers.ldexp_multiplies(wanted * F64(view.span), power)
+      prove smaller.length == scale * shift * F64(view.span) * up
+      powers.powers_add(exponent - power, power)
+      powers.powers_add(exponent, -exponent)
+      length_gives_scale(smaller, scale, shift, up, two_to(exponent), rate)
+    }
+  }
+}
+
+proof fn scales_compare(
+  height: F64,
+  span: F64,
+  scale: F64,
+  spare: F64,
+  shift: F64,
+  rate: F64,
+  down: F64,
+) {
+  require is_ordinary_height(height) and 536_000_000.0 <= span <= 1e19
+  require 0.0 < scale <= 1e30 and 1e-9 <= spare <= 1e-6
+  require 1e-29 <= shift <= 1e29 and 1e-29 <= rate <= 1e29 and shift * rate == down
+  require 1e-29 <= down <= 1e29 and 0.49 <= height * down <= 1.01
+
+  spec (wanted, filling, exact) = (scale * shift, height * down / span, height / span * rate)
+
+  claim if wanted > filling * (1.0 + spare) { scale > exact }
+  claim if filling <= wanted <= filling * (1.0 + spare) { is_just_over(scale, exact) }
+}
+
+proof fn length_gives_scale(
+  view: Projection,
+  scale: F64,
+  shift: F64,
+  up: F64,
+  unit: F64,
+  rate: F64,
+) {
+  require view.span >= 536_000_000 and view.length == scale * shift * F64(view.span) * up
+  require 1e-24 <= scale <= 1e30 and scale * shift <= 1e-8 and are_factors(shift, up, unit, rate)
+  claim view.is_scale(scale, rate)
+
+  powers_cancel(scale, shift, up, unit, rate)
+  span_cancels(F64(view.span), scale * shift, up)
+  stays_close(view.length / F64(view.span), scale * shift * up, scale * unit, rate)
+  both_are_close(view.exact_scale(rate), scale * unit * rate, scale)
+}
+
+// The first two powers multiply to the unit, and the rate undoes that.
+spec fn are_factors(shift: F64, up: F64, unit: F64, rate: F64) -> Bool {
+  (1e-29 <= shift <= 1e29 and 1e-10 <= up <= 1e10 and shift * up == unit)
+    and (1e-29 <= unit <= 1e29 and 1e-29 <= rate <= 1e29 and unit * rate == 1.0)
+}
+
+proof fn powers_cancel(scale: F64, shift: F64, up: F64, unit: F64, rate: F64) {
+  require 1e-24 <= scale <= 1e30 and scale * shift <= 1e-8 and are_factors(shift, up, unit, rate)
+
+  claim (scale * shift * up - scale * unit).abs() <= 2e-15 * (scale * unit)
+  claim (scale * unit * rate - scale).abs() <= 2e-15 * scale
+  claim 1e-54 <= scale * shift and 5e-54 <= scale * unit <= 200.0
+}
+
+proof fn span_cancels(span: F64, wanted: F64, up: F64) {
+  require 536_000_000.0 <= span <= 1e19 and 1e-54 <= wanted <= 1e-8
+  require 1e-10 <= up <= 1e10 and 1e-54 <= wanted * up
+  claim (wanted * span * up / span - wanted * up).abs() <= 2e-15 * (wanted * up)
+}
+
+proof fn stays_close(near: F64, nearer: F64, exact: F64, rate: F64) {
+  require 1e-54 <= exact <= 200.0 and (nearer - exact).abs() <= 2e-15 * exact
+  require (near - nearer).abs() <= 2e-15 * nearer
+  require 1e-29 <= rate <= 1e29 and 1e-25 <= exact * rate
+  claim (near * rate - exact * rate).abs() <= 7e-15 * (exact * rate)
+
+  prove (near - exact).abs() <= 5e-15 * exact
+}
+
+proof fn both_are_close(exact: F64, between: F64, scale: F64) {
+  require 1e-24 <= scale <= 1e30 and (between - scale).abs() <= 2e-15 * scale
+  require (exact - between).abs() <= 7e-15 * between
+  claim (scale - exact).abs() <= 1e-14 * exact
 }
 
 // If the units between two positions stand for the sum of some values, they're drawn as thick as
@@ -63,16 +179,25 @@ pub proof fn thickness_is_close(
 ) {
   require is_ordinary_height(view.height) and view.span >= 536_000_000 and 1e-29 <= rate <= 1e29
   require view.low <= upper <= lower <= view.low + view.span and view.is_scale(scale, rate)
+  require view.is_within()
   require items >= 1 and units.is_close_sum(lower - upper, value, rate, items)
 
   claim ((view.y_for(lower) - view.y_for(upper)) - value * scale).abs()
     <= 1e-9 * view.height * F64(items)
 
-  spec (count, unit) = (F64(lower - upper), view.height / F64(view.span))
+  spec (count, unit) = (F64(lower - upper), view.length / F64(view.span))
   spec drawn = view.y_for(lower) - view.y_for(upper)
-  prove identical(view.y_for(upper), view.height * (F64(upper - view.low) / F64(view.span)))
-  prove identical(view.y_for(lower), view.height * (F64(lower - view.low) / F64(view.span)))
-  parts_subtract(view.height, upper - view.low, lower - view.low, view.span)
+  spec (less, more) = (F64(upper - view.low), F64(lower - view.low))
+  prove identical(view.y_for(upper), view.margin() + view.length * (less / F64(view.span)))
+  prove identical(view.y_for(lower), view.margin() + view.length * (more / F64(view.span)))
+  parts_subtract(
+    view.height,
+    view.margin(),
+    view.length,
+    upper - view.low,
+    lower - view.low,
+    view.span,
+  )
   sum_is_in_range(lower - upper, value, rate, items)
   value_on_scale(value, rate, unit, scale)
   errors_combine(drawn, value * scale, count, value * rate, unit, view.height, F64(items))
@@ -85,19 +210,22 @@ proof fn sum_is_in_range(count: Int, value: F64, rate: F64, items: Int) {
   claim 0.0 <= value <= 1e23 and 0.0 <= value * rate <= 2e13
 }
 
-proof fn parts_subtract(height: F64, less: Int, more: Int, span: Int) {
+proof fn parts_subtract(height: F64, margin: F64, length: F64, less: Int, more: Int, span: Int) {
   require is_ordinary_height(height)
     and 0 <= less <= more <= span
     and 536_000_000 <= span <= Int.max_value()
 
-  spec drawn = height * (F64(more) / F64(span)) - height * (F64(less) / F64(span))
+  require 0.0 <= margin <= height and 0.0 <= length <= height
 
-  claim (drawn - F64(more - less) * (height / F64(span))).abs() <= 1e-14 * height
-  claim 1e-28 <= height / F64(span) <= 1.87e-9 * height
+  spec drawn =
+    (margin + length * (F64(more) / F64(span))) - (margin + length * (F64(less) / F64(span)))
+
+  claim (drawn - F64(more - less) * (length / F64(span))).abs() <= 1e-14 * height
+  claim 0.0 <= length / F64(span) <= 1.87e-9 * height
 }
 
 proof fn value_on_scale(value: F64, rate: F64, unit: F64, scale: F64) {
-  require 0.0 <= value <= 1e23 and 1e-29 <= rate <= 1e29 and 1e-28 <= unit <= 2.0
+  require 0.0 <= value <= 1e23 and 1e-29 <= rate <= 1e29 and 0.0 <= unit <= 2.0
   require 1e-58 <= scale <= 1e30 and (scale - unit * rate).abs() <= 1e-14 * (unit * rate)
   require value * rate <= 2e13
 
@@ -114,7 +242,7 @@ proof fn errors_combine(
   height: F64,
   items: F64,
 ) {
-  require is_ordinary_height(height) and 1e-28 <= unit <= 1.87e-9 * height and 1.0 <= items <= 1e4
+  require is_ordinary_height(height) and 0.0 <= unit <= 1.87e-9 * height and 1.0 <= items <= 1e4
   require 0.0 <= count <= 1.1e9 * items
     and 0.0 <= exact <= 2e13
     and (count - exact).abs() <= 0.52 * items
@@ -124,9 +252,8 @@ proof fn errors_combine(
   claim (drawn - wanted).abs() <= 1e-9 * height * items
 
   prove exact <= 1.2e9 * items
-  prove (count * unit - exact * unit).abs() <= 0.521 * (items * unit)
-  prove exact * unit <= 1.3e9 * (items * unit)
-  prove (wanted - count * unit).abs() <= 0.522 * (items * unit)
+  prove (count * unit - exact * unit).abs() <= 0.521 * (items * unit) + 1e-40
+  prove (wanted - count * unit).abs() <= 0.522 * (items * unit) + 1e-32
   prove items * unit <= 1.871e-9 * (height * items)
   prove height <= height * items
 }
