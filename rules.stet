@@ -113,6 +113,25 @@ spec fn fills_height(bands: [Band], canvas: Extent) -> Bool {
     and any y in bands[bands.size - 1].outline.bottom { y == canvas.height }
 }
 
+spec fn is_centered(bands: [Band], canvas: Extent) -> Bool {
+  if bands.size == 0 { return false }
+  any highest: F64 {
+    any lowest: F64 {
+      is_least(highest, bands[0].outline.top)
+        and is_greatest(lowest, bands[bands.size - 1].outline.bottom)
+        and (highest - (canvas.height - lowest)).abs() <= 1e-14 * canvas.height
+    }
+  }
+}
+
+spec fn is_least(least: F64, ys: [F64]) -> Bool {
+  (any y in ys { y == least }) and every y in ys { least <= y }
+}
+
+spec fn is_greatest(greatest: F64, ys: [F64]) -> Bool {
+  (any y in ys { y == greatest }) and every y in ys { y <= greatest }
+}
+
 spec fn has_label_inside(band: Band) -> Bool {
   if band.label is some(box) { band.outline.encloses(box) } else { true }
 }
@@ -201,4 +220,22 @@ spec fn Working.explains(self, layout: Layout, series: [Series]) -> Bool {
     and @is_drawn_as(layout.bands, steps)
     and @is_improvement(steps)
     and any yardstick: Yardstick { @is_reported_in(layout, yardstick, steps) }
+}
+
+// The series are stacked in an improved order, and the view stretches just that stack over the
+// canvas's height.
+spec fn Working.is_tight_stack_of(self, series: [Series], canvas: Extent) -> Bool {
+  first = series.first() else return false
+  steps = first.values.size - 1
+  @is_made_from(series.map(one => one.values), steps + 1)
+    and @is_improvement(steps)
+    and stack.is_stack_of(@edges, @drawn, steps)
+    and (@view.covers(@edges) and @view.is_reached_by(@edges))
+    and identical(@view.length, canvas.height)
+}
+
+spec fn Working.is_too_tall_at(self, scale: F64, series: [Series], canvas: Extent) -> Bool {
+  @is_tight_stack_of(series, canvas)
+    and @view.is_ordinary(@exponent)
+    and scale > @view.exact_scale(powers.two_to(-@exponent))
 }

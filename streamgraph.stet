@@ -128,6 +128,13 @@ pub fn lay_out(series: [Series], canvas: Extent, options: Options = Options {}) 
     succeeds or fails :scale_too_large
   }
 
+  // A scale is too large only if the stream, stacked by these rules, would leave the canvas.
+  claim if is_ordinary(series, canvas)
+      and options.scale is some(wanted)
+      and fails :scale_too_large {
+    any working: Working { working.is_too_tall_at(wanted, series, canvas) }
+  }
+
   // Every series is in exactly one band, and the bands hold nothing else.
   claim if succeeds {
     every at: Int {
@@ -180,6 +187,9 @@ pub fn lay_out(series: [Series], canvas: Extent, options: Options = Options {}) 
     fills_height(result.bands, canvas)
   }
 
+  // At any scale, there's as much space above the stream as below it.
+  claim if succeeds and is_ordinary(series, canvas) { is_centered(result.bands, canvas) }
+
   // A label never leaves its band.
   claim if succeeds {
     every band in result.bands { has_label_inside(band) }
@@ -220,6 +230,8 @@ pub fn lay_out(series: [Series], canvas: Extent, options: Options = Options {}) 
   spec filled = Working { exponent, singles, given, drawn: ordered, edges, view: full }
   prove filled.is_made_from(rows, samples)
   proof if is_ordinary(series, canvas) { span_is_fine(filled, rows, samples) }
+  prove filled.is_improvement(samples - 1)
+  prove filled.is_tight_stack_of(series, canvas)
   (view, scale) = if options.scale is some(wanted) {
     // The baseline is rounded at each sample, and so is each series that isn't all zeros.
     roundings = samples + singles.count(layer => not layer.is_empty(rows))
@@ -260,6 +272,10 @@ pub fn lay_out(series: [Series], canvas: Extent, options: Options = Options {}) 
   prove working.is_improvement(samples - 1)
   prove working.is_reported_in(layout, yardstick, samples - 1)
   prove working.explains(layout, series)
+  proof if is_ordinary(series, canvas) {
+    bands_are_centered(working, layout.bands, samples - 1, canvas)
+  }
+
   proof if is_ordinary(series, canvas) and has_ordinary_scale(options) {
     if identical(view, full) {
       bands_fill_height(working, layout.bands, samples - 1, canvas)

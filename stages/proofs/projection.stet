@@ -19,6 +19,24 @@ pub proof fn ends_are_exact(view: Projection) {
   parts_keep_order(view.height, 0, view.span, view.span)
 }
 
+pub proof fn margins_are_equal(view: Projection) {
+  require is_ordinary_height(view.height) and view.is_within() and view.span > 0
+
+  spec (highest, lowest) = (view.y_for(view.low), view.y_for(view.low + view.span))
+
+  claim (highest - (view.height - lowest)).abs() <= 1e-14 * view.height
+
+  parts_keep_order(view.length, 0, view.span, view.span)
+}
+
+pub proof fn is_between_ends(view: Projection, position: Int) {
+  require is_ordinary_height(view.height) and view.is_within() and view.span > 0
+  require view.low <= position <= view.low + view.span
+  claim view.y_for(view.low) <= view.y_for(position) <= view.y_for(view.low + view.span)
+
+  parts_keep_order(view.length, 0, position - view.low, view.span)
+}
+
 proof fn parts_keep_order(length: F64, less: Int, more: Int, whole: Int) {
   require 0.0 <= length <= F64.max_value() and 0 <= less <= more <= whole and whole > 0
   claim 0.0 <= part_of(length, less, whole) <= part_of(length, more, whole) <= length
