@@ -2,7 +2,7 @@
 
 pub module
 
-part rules, proofs/empty, proofs/thickness
+part rules, proofs/empty, proofs/thickness, proofs/thinnest
 
 import ./stages/anchors
 import ./stages/fitting { Sizes }

@@ -1,5 +1,4 @@
-// Why a band that's empty in the caller's numbers has no thickness in whole units, and comes last,
-// and why the bands are folded as the layers are.
+// Why a band that's empty in the caller's numbers has no thickness in whole units, and comes last.
 
 part of streamgraph
 
@@ -29,15 +28,4 @@ proof fn empty_bands_are_last(bands: [Band], layers: [Layer], series: [Series]) 
   require order.has_empty_last(layers, rows)
 
   claim has_empty_last(bands, series)
-}
-
-proof fn thinnest_are_folded(bands: [Band], layers: [Layer], series: [Series]) {
-  spec rows = series.map(one => one.values)
-
-  require bands.size == layers.size and every k, band in bands { band.series == layers[k].series }
-  require every shared in layers {
-    every own in layers { folding.is_fair(shared.series, own.series, rows) }
-  }
-
-  claim folds_the_thinnest(bands, series)
 }

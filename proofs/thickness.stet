@@ -54,8 +54,9 @@ proof fn bands_are_centered(working: Working, bands: [Band], steps: Int, canvas:
     projection.is_between_ends(view, working.edges[bands.size][sample])
   }
 
+  // So these two are the stream's highest and lowest points.
   prove is_least(view.y_for(view.low), bands[0].outline.top)
-  prove is_greatest(view.y_for(view.low + view.span), bands[bands.size - 1].outline.bottom)
+    and is_greatest(view.y_for(view.low + view.span), bands[bands.size - 1].outline.bottom)
 }
 
 proof fn bands_are_to_scale(

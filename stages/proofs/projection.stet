@@ -25,16 +25,12 @@ pub proof fn margins_are_equal(view: Projection) {
   spec (highest, lowest) = (view.y_for(view.low), view.y_for(view.low + view.span))
 
   claim (highest - (view.height - lowest)).abs() <= 1e-14 * view.height
-
-  parts_keep_order(view.length, 0, view.span, view.span)
 }
 
 pub proof fn is_between_ends(view: Projection, position: Int) {
   require is_ordinary_height(view.height) and view.is_within() and view.span > 0
   require view.low <= position <= view.low + view.span
   claim view.y_for(view.low) <= view.y_for(position) <= view.y_for(view.low + view.span)
-
-  parts_keep_order(view.length, 0, position - view.low, view.span)
 }
 
 proof fn parts_keep_order(length: F64, less: Int, more: Int, whole: Int) {
