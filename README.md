@@ -47,7 +47,8 @@ demo/main.stet draws thirty series as an SVG picture:
   between the edges at the sample where the band is drawn thickest. Of samples within a millionth of
   that thickness, it takes the one nearest the middle of the canvas, and then the left one. It's
   none if the band is drawn with no thickness anywhere.
-- **The stream can drift** up or down over a few seasonal cycles. It's then drawn thinner, to fit.
+- **The stream can drift** up or down over a few seasonal cycles. It's then drawn thinner, to fit,
+  unless you give the scale.
 - **Wobble** is how far the middles of the bands move from one sample to the next, squared and
   weighted by thickness. `layout.wobble` and `layout.wobble_as_given` report its root mean square,
   as a share of the stream's greatest thickness, after reordering and before.
@@ -64,9 +65,41 @@ demo/main.stet draws thirty series as an SVG picture:
 | `shared_short_forms` | empty | Its short forms. |
 | `min_zoom` | 1 | The least zoom that a label may have. It has to be above 0 and at most 1. |
 | `max_zoom` | 1 | The greatest, which has to be finite and at least 1. |
+| `scale` | none | Canvas units for each unit of value, finite and above 0. With none, the stream fills the canvas. |
 
 Sixty series of 1,000 samples take about 20 ms, and of 100,000 samples about 3 s. With zooms from
 0.6 to 3 and three shapes for each series, they take about 0.15 s and 15 s.
+
+## Two charts on one scale
+Give both the same `scale`, and equal values are equally thick in both. Each stream still runs the
+whole width, and is centered from top to bottom. Its folding, order and wobbles don't change, and
+nor do your label sizes, though a thinner band has less room for them.
+
+If a stream would be too tall for its canvas, `lay_out` fails with `scale_too_large`. The scale that
+it reports when you give none is the largest that fits, so take the least of those:
+
+```stet
+import charts/streamgraph { Extent, Options, Series }
+
+fn main() {
+  canvas = Extent { width: 300.0, height: 100.0 }
+  years: List<List<Series>> = [
+    [Series { name: "Drama", values: [1.0, 2.0] }, Series { name: "Comedy", values: [2.0, 2.0] }],
+    [Series { name: "Drama", values: [4.0, 5.0] }, Series { name: "Comedy", values: [2.0, 2.0] }],
+  ]
+
+  scale = years.map(year => streamgraph.lay_out(year, canvas).scale).min()
+  for year in years {
+    for band in streamgraph.lay_out(year, canvas, Options { scale }).bands {
+      thickness = band.outline.bottom[0] - band.outline.top[0]
+      Console.print("{band.name} starts {thickness.to_fixed(1)} thick")
+    }
+  }
+}
+```
+
+Use the same other options both times, since folding changes how far a stream drifts. A chart of
+nothing but zeros reports 1 and fits at any scale, so leave it out when you take the least.
 
 ## Labels that fit their bands
 A series' *shapes* are its `label` and then its `more_shapes`, such as its name on two lines. It may
@@ -133,6 +166,8 @@ Of every layout that it returns:
 - Empty bands come after all the others, in the order given, with a shared one last.
 - Each band's bottom edge is identical to the next one's top edge.
 - Each band runs from the canvas's left side to its right, stays on it, and is never upside down.
+  At a given scale, staying on it relies on a check, which is described below.
+- If you give a scale, `layout.scale` is exactly that.
 - `layout.wobble` is never more than `layout.wobble_as_given`.
 - The outlines are the values, each rounded to a whole unit, stacked, and stretched by one
   projection. In those units, the stack wobbles no more than the same bands in the order given, no
@@ -143,11 +178,20 @@ Of every layout that it returns:
 Of *ordinary* input, which is at most 10,000 series whose highest value is from 1e-9 to 1e18, on a
 canvas whose height is from 1e-9 to 1e9:
 - At every sample, a band's thickness on the canvas is its value times `layout.scale`, to within a
-  billionth of the canvas's height for each series in the band.
-- The stream touches the canvas's top and its bottom, though not always at the same sample.
+  billionth of the canvas's height for each series in the band. A scale that you give has to be at
+  least 1e-24 for this. If the stream fills the canvas at your scale, the bands may instead all be
+  on one that's less by up to about a millionth, which allows for rounding.
+- With no scale given, the stream touches the canvas's top and its bottom, though not always at the
+  same sample.
+- The space above the stream's highest point equals the space below its lowest, to within 1e-14 of
+  the canvas's height.
+- A scale is refused as too large only if a stack of your series, in an order that no swap would
+  improve, is taller than the canvas at that scale. That it's the stack which would have been drawn
+  is only tested.
 
-Input that can't be drawn is refused. Other input is only ever refused as `out_of_scale`, and
-ordinary input never is. The swaps come to an end.
+Input that can't be drawn is refused. With no scale given, other input is only ever refused as
+`out_of_scale`, and ordinary input never is. With one, it's only ever refused as `scale_too_large`.
+The swaps come to an end.
 
 These proofs are about calls that return or fail. They don't rule out a panic.
 
@@ -158,9 +202,16 @@ a box that passes is within the band's two ends, and between its edges at every 
 whether or not there's a sample there. Between samples, an edge is the straight line as floats work
 it out, which can be a rounding error from the exact one.
 
+A stream that a given scale makes shorter than the canvas is checked to have its highest and lowest
+points on the canvas. Only a bug could make that fail too.
+
 ## What's only tested
-- Thickness, and filling the canvas, for input that isn't ordinary, such as the largest and smallest
-  floats. That all zeros give lines across the middle.
+- Thickness, centering and filling the canvas, for input that isn't ordinary, such as the largest
+  and smallest floats. Thickness at a given scale under 1e-24. That all zeros give lines across the
+  middle.
+- That a given scale never changes the folding, the order or either wobble, and that giving back a
+  reported scale draws the same layout, by comparing with the layout that has no scale given.
+- That a scale which should just fit isn't refused because of rounding.
 - That the reported wobbles are in the terms given above, as a share of the greatest thickness.
   The proofs allow any yardstick, even one that would make both 0.
 - That the rest of the layout is exactly what it would be without the empty bands, by comparing the
