@@ -151,49 +151,46 @@ fn main() {
 ```
 
 ## What's proved
-These are `lay_out`'s claims, in streamgraph.stet. The words that they use are in rules.stet.
+See `lay_out`'s claims in streamgraph.stet, and the words that they use in rules.stet. They're about
+calls that return or fail, and don't rule out a panic.
 
-Of every layout that it returns:
+Of every layout:
 - Every series is in exactly one band. A band has its own series' name and label sizes. The shared
   band has the ones in the options.
-- A band has a `fit` just if it has a label. The label's box is exactly the size that the fit names
-  times its zoom, and that zoom is within your limits.
-- If the search for a place finds one for any of a band's sizes at `min_zoom`, the band has a label.
-  If it finds one for a shape, no short form is used. A short form never grows past 1. That the
-  search finds a place whenever there's room is only tested.
 - There are no more than `max_bands` bands, and no folded series has a higher peak than one that
   keeps its own band.
 - Empty bands come after all the others, in the order given, with a shared one last.
-- Each band's bottom edge is identical to the next one's top edge.
+- Neighbors meet exactly: at every sample, a band's bottom is the next one's top. That a sample has
+  the same x in every band is only tested.
 - Each band runs from the canvas's left side to its right, stays on it, and is never upside down.
-  At a given scale, staying on it relies on a check, which is described below.
+  At a given scale, staying on it is checked on every call, as described below.
 - If you give a scale, `layout.scale` is exactly that.
-- `layout.wobble` is never more than `layout.wobble_as_given`.
-- The outlines are the values, each rounded to a whole unit, stacked, and stretched by one
-  projection. In those units, the stack wobbles no more than the same bands in the order given, no
-  swap of two neighbors would lower its wobble, and at each step no other shift of the baseline
-  would. That needn't be the best of all orders. The two reported wobbles are those of that stack
-  and of the given order, put on one yardstick.
+- The bands wobble no more than they would in the order given. No swap of two neighbors, and no
+  other shift of the baseline, would lower the wobble, though another order might. This is measured
+  on the values as they're rounded for drawing. The swapping always comes to an end.
+- `layout.wobble` is never more than `layout.wobble_as_given`. That each is the right number is only
+  tested.
+- A band has both a label and a `fit`, or neither. The label's box is exactly the size that the fit
+  names times its zoom, and that zoom is within your limits. A short form never grows past 1.
+- A band gets a label if room is found for any of its sizes at `min_zoom`, and uses a short form
+  only if none is found for a shape. Finding the room is only tested.
 
 Of *ordinary* input, which is at most 10,000 series whose highest value is from 1e-9 to 1e18, on a
 canvas whose height is from 1e-9 to 1e9:
-- At every sample, a band's thickness on the canvas is its value times `layout.scale`, to within a
-  billionth of the canvas's height for each series in the band. A scale that you give has to be at
-  least 1e-24 for this. If the stream fills the canvas at your scale, the bands may instead all be
-  on one that's less by up to about a millionth, which allows for rounding.
+- At every sample, a band's thickness is its value times `layout.scale`, to within a billionth of
+  the canvas's height for each series in the band. If you give the scale, it has to be at least
+  1e-24 for this, and a stream that only just fits may be thinner by about one part in a million.
 - With no scale given, the stream touches the canvas's top and its bottom, though not always at the
   same sample.
 - The space above the stream's highest point equals the space below its lowest, to within 1e-14 of
   the canvas's height.
-- A scale is refused as too large only if a stack of your series, in an order that no swap would
-  improve, is taller than the canvas at that scale. That it's the stack which would have been drawn
-  is only tested.
 
-Input that can't be drawn is refused. With no scale given, other input is only ever refused as
-`out_of_scale`, and ordinary input never is. With one, it's only ever refused as `scale_too_large`.
-The swaps come to an end.
-
-These proofs are about calls that return or fail. They don't rule out a panic.
+Of refusals:
+- A bad series, label size, canvas or option is always refused.
+- With no scale given, good input can only be refused as `out_of_scale`, and never if it's ordinary.
+- With a scale given, good input can only be refused as `scale_too_large`. That a scale is accepted
+  whenever your stream fits is only tested. The proof says less: if ordinary input is refused, then
+  some way to fold and order your series, which no swap would improve, is too tall.
 
 ## What's checked on every call
 A label's box, at any zoom and in any form, is returned only if it passes a check that it lies
@@ -211,12 +208,13 @@ points on the canvas. Only a bug could make that fail too.
   middle.
 - That a given scale never changes the folding, the order or either wobble, and that giving back a
   reported scale draws the same layout, by comparing with the layout that has no scale given.
-- That a scale which should just fit isn't refused because of rounding.
+- That a scale at which the stream fits is accepted, even if it only just fits. With thousands of
+  series, rounding can still get an exact fit refused.
 - That the reported wobbles are in the terms given above, as a share of the greatest thickness.
-  The proofs allow any yardstick, even one that would make both 0.
+  The proofs would allow both to be reported as 0.
 - That the rest of the layout is exactly what it would be without the empty bands, by comparing the
   two.
-- That the samples are evenly spaced.
+- That the samples are evenly spaced in every band, and the corners that `polygon()` gives.
 - That a place is found for a box whenever its band has room, by comparing with a scan along the
   band, and where in the band it goes.
 - That a label's zoom is the greatest, and which of the shapes or of the short forms is used, by
