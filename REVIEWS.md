@@ -33,3 +33,49 @@ README.md or NOTES.md allows each of these, but a user could be hurt by it. The 
 5. **With thousands of series, a scale that should just fit can be refused.** 10,000 series 0.1, 0.1
    at a scale of 0.1 should fill the canvas, and give `scale_too_large`. No exact fit that I tried
    with up to 1,000 series was refused.
+
+## 2027-01-08, at 7d9c84f
+**One bug found.** I looked where the review above didn't, and tried:
+- Adding the package to a new project, and then running, building, proving and releasing that.
+- 700 lifelike charts of up to 60 series and 365 samples, such as films that open and fade, closed
+  weekends, percentages and running totals. Thickness, wobble, `polygon()` and the x positions were
+  right. None of about 7,200 labels left its band in exact arithmetic, and a scan found no better
+  place or zoom, and no label missed. JavaScript and Wasm builds gave exactly the native answers.
+- The order, against every other order of four series, and against films listed by opening date.
+- The same data in other units, backward in time, and laid out a second time.
+- Folding 500,000 series (1 s), 2,000 unfolded films (0.4 s), 96 nearly proportional series of
+  20,000 samples (3 s), and 128 shapes for each of 60 labels (2 s).
+- Odd names, negative zeros, options that are NaN, `Outline.contains`, and the demo's SVG as XML.
+
+### Bug: a program that imports the package can't be released
+- **Input.** Run `stet new app tool`, and delete the starter's sources and tests. Add the package as
+  README.md says, and make README.md's first example src/main.stet. Commit, and run `stet release`.
+- **Right answer.** It releases out/main. SPEC.md asks for "a package that other programs import",
+  and the same steps do release it with the package as it was at 4b52070, before the scale ticket.
+- **What it did.** After two minutes, it built nothing, and printed:
+
+      deps/charts.streamgraph/stages/fitting.stet:26: not proved: its proof doesn't get past `place`, and Stet can't say why.
+      release: FAILED: the claim at deps/charts.streamgraph/stages/fitting.stet:26 isn't proved.
+
+  It does so with an empty `STET_CACHE`, with `--no-tests`, and for a second program of my own. The
+  program's `stet prove` fails in the same way. Its `stet run`, `stet build` and `stet prove deps`
+  pass, and so does the package's own `stet release`, so nothing in this project shows the failure.
+  Stet adds that it may be a gap in Stet itself. This was stet 20270105-b000e3838.
+
+### For the owner to decide
+README.md or NOTES.md allows each of these, but a user could be hurt by it.
+
+1. **Short-lived series can get stuck in a poor order.** A = 0, 0, 0, 8, B = 7, 0, 0, 0,
+   C = 0, 0, 0, 5 and D = 0, 0, 6, 0 give D, B, C, A, with a wobble of 0.1826. Listed as A, B, D, C,
+   they keep that order, with 0.0252, a seventh as much. On 240 made-up box-office charts, listing
+   the films by opening date usually made little difference, but without it the wobble was up to 1.4
+   times as much. Should the search try more than swaps of neighbors?
+2. **A series of zeros can cost another its name.** A = 100, 100 and B = 1, 1 each have a band. Add
+   C = 0, 0, and B is folded with it, so "Other" shows nothing but B. Should zeros count when
+   deciding whether a thin series is alone?
+3. **One spike can fold all the other series.** A = 10, 10, 1000, 10 and three series that are
+   always 15 give just A and "Other", though each of the three is thicker than A at all samples but
+   one. Should a series be thin by its peak against the highest peak?
+4. **Changing the unit can change the order.** A = 6, 6, 8, B = 2, 6, 0, C = 6, 8, 2 and D = 4, 1, 0
+   give D, C, A, B, with a wobble of 0.0663. Times 1,000, they give C, A, D, B, with 0.0583. Dividing
+   by a million changed the order of 37 of 600 lifelike charts.
