@@ -1,0 +1,35 @@
+#!/bin/sh
+# Uses the package as README.md shows, in a new project. A program's release proves some of the
+# package's claims again, by stricter rules, so it can fail though the package's own proofs pass.
+set -eu
+
+package=$PWD
+scratch=$(mktemp -d)
+trap 'rm -rf "$scratch"' EXIT
+
+cd "$scratch"
+stet new app tool
+cd app
+rm -r src/* test
+stet add "$package" charts/streamgraph
+
+# Prints README.md's example with this number, from 1.
+example() {
+  awk -v wanted="$1" '/^```/ { on = /^```stet/ && ++seen == wanted; next } on' "$package/README.md"
+}
+
+# Makes its input the project's program, and releases it.
+release() {
+  cat > src/main.stet
+  git add -A
+  git -c user.name=Test -c user.email=test@example.com commit -q --allow-empty -m "Use an example"
+  stet prove
+  stet release
+}
+
+expect_equal() {
+  [ "$1" = "$2" ] || { echo "expected '$2', but got '$1'"; exit 1; }
+}
+
+example 1 | release
+expect_equal "$(out/main | sed -n 1p)" "Coffee has 8 corners"
