@@ -7,6 +7,10 @@ package=$PWD
 scratch=$(mktemp -d)
 trap 'rm -rf "$scratch"' EXIT
 
+# Inside the package, a proof may assume that the code which a spec function calls returns. In a
+# program it may not, so such a claim would stop the release of any program that came to need it.
+if stet prove 2>&1 | grep '^Assumed'; then exit 1; fi
+
 cd "$scratch"
 stet new app tool
 cd app
@@ -33,3 +37,8 @@ expect_equal() {
 
 example 1 | release
 expect_equal "$(out/main | sed -n 1p)" "Coffee has 8 corners"
+
+for number in $(seq 2 "$(grep -c '^```stet' "$package/README.md")"); do
+  example "$number" | release
+  out/main
+done
