@@ -22,6 +22,7 @@
 10. Nothing about labels ever changes the bands' order, outlines, scale or wobble.
 11. Charts that are drawn with the same given scale show equal values equally thick.
 12. The scale never changes which series are folded, the bands' order or either wobble.
+13. A program that uses the package as README.md shows can be released.
 
 ## Other rules that a user would notice
 - A lone thin series keeps its own band, since folding it would save nothing and lose its name.

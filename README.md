@@ -227,3 +227,4 @@ points on the canvas. Only a bug could make that fail too.
 - How calm is judged, and that calm bands start in the middle.
 - Which reason a refusal gives.
 - That nothing overflows or panics, and that the search for a label's place comes to an end.
+- That a new program which imports the package can be released, with each example above.

@@ -58,7 +58,9 @@ pub spec fn Zoomed.is_of(self, size: Extent, outline: Outline) -> Bool {
     and if outline.is_well_formed() { outline.encloses(@box) } else { true }
 }
 
-// Whether a label of the zoomed size would be given a place.
+// Whether a label of the zoomed size would be given a place. This has to ask whether the search
+// returns, since a program that imports the package can't assume so in its proofs.
 pub spec fn has_room(outline: Outline, size: Extent, zoom: F64) -> Bool {
-  labels.place(outline, Extent { width: size.width * zoom, height: size.height * zoom }) is not none
+  zoomed = Extent { width: size.width * zoom, height: size.height * zoom }
+  labels.place(outline, zoomed) returns _ and labels.place(outline, zoomed) is not none
 }
