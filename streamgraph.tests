@@ -392,6 +392,31 @@ test "a band isn't empty just because it's too thin to draw" {
   expect summary(series, Options { thin_share: 0.0 }) == "speck river zeros: 0.0000"
 }
 
+test "a series that's zero but for rounding lies along the bottom too" {
+  series = abc + [one("D", each([0.0, 5.6e-17], [1e-12, 1e-12]))]
+  expect summary(series) == "A C B D: 0.0201"
+
+  layout = lay_out(series, canvas)
+  expect drawing(layout.bands[..3]) == drawing(lay_out(abc, canvas).bands)
+  expect layout.scale.is_near(100.0 / 12.0, 1e-12)
+  expect layout.wobble_as_given.to_fixed(4) == "0.1841"
+  expect arrangement(scaled(series, 5.0)) == arrangement(layout)
+}
+
+test "a series that's a ten-millionth of the stream isn't blank" {
+  expect names(lay_out(abc + [one("D", [1e-6, 1e-6])], canvas)) == "B C D A"
+}
+
+test "blank series and series of zeros are folded and ordered alike" {
+  (d, e) = (one("D", [1e-12, 1e-12]), zeros("E"))
+  expect summary(abc + [d, e]) == "A C B Other: 0.0201"
+  expect folded(abc + [d, e]) == [3, 4]
+
+  unfolded = Options { thin_share: 0.0 }
+  expect summary([d].list() + abc + [e], unfolded) == "A C B D E: 0.0201"
+  expect summary([e].list() + abc + [d], unfolded) == "A C B E D: 0.0201"
+}
+
 // Each none is a series of zeros.
 type Gappy = List<[Level; 3]?> where 1 <= it.size <= 9
 
