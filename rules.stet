@@ -93,18 +93,21 @@ spec fn folds_the_thinnest(bands: [Band], series: [Series]) -> Bool {
 }
 
 // Only an empty band ever follows an empty one. They're in the order given, with a shared one last.
-spec fn has_empty_last(bands: [Band], series: [Series]) -> Bool {
+spec fn has_empty_last(bands: [Band], series: [Series], exponent: units.Exponent) -> Bool {
   every k in 1..bands.size {
-    if is_empty(bands[k - 1], series) {
-      is_empty(bands[k], series) and folding.comes_before(bands[k - 1].series, bands[k].series)
+    if is_empty(bands[k - 1], series, exponent) {
+      is_empty(bands[k], series, exponent)
+        and folding.comes_before(bands[k - 1].series, bands[k].series)
     }
   }
 }
 
-spec fn is_empty(band: Band, series: [Series]) -> Bool {
-  every at in band.series {
-    0 <= at < series.size and every value in series[at].values { value == 0.0 }
-  }
+spec fn is_empty(band: Band, series: [Series], exponent: units.Exponent) -> Bool {
+  every at in band.series { is_blank(series, at, exponent) }
+}
+
+spec fn is_blank(series: [Series], at: Int, exponent: units.Exponent) -> Bool {
+  0 <= at < series.size and units.is_blank(series[at].values, exponent)
 }
 
 spec fn fills_height(bands: [Band], canvas: Extent) -> Bool {
@@ -220,6 +223,19 @@ spec fn Working.explains(self, layout: Layout, series: [Series]) -> Bool {
     and @is_drawn_as(layout.bands, steps)
     and @is_improvement(steps)
     and any yardstick: Yardstick { @is_reported_in(layout, yardstick, steps) }
+}
+
+// The bands are drawn in its unit, of which an ordinary stream is over 500 million thick.
+spec fn Working.has_unit_of(self, bands: [Band], series: [Series]) -> Bool {
+  first = series.first() else return false
+  (rows, samples) = (series.map(one => one.values), first.values.size)
+  @is_made_from(rows, samples)
+    and @is_drawn_as(bands, samples - 1)
+    and if units.is_ordinary(rows, samples) {
+      units.is_fine_enough(rows, samples, @exponent)
+    } else {
+      true
+    }
 }
 
 // The series are stacked in an improved order, and the view stretches just that stack over the

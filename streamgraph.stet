@@ -165,8 +165,14 @@ pub fn lay_out(series: [Series], canvas: Extent, options: Options = Options {}) 
     }
   }
 
-  // Empty bands come after all the others, so they never keep two of those from trading places.
-  claim if succeeds { has_empty_last(result.bands, series) }
+  // Bands of nothing but blank series come after all the others, so they never keep two of those
+  // from trading places. A series is blank by the unit that the layout is drawn in.
+  claim if succeeds {
+    any working: Working {
+      working.has_unit_of(result.bands, series)
+        and has_empty_last(result.bands, series, working.exponent)
+    }
+  }
 
   // Reordering never increases the wobble that's reported.
   claim if succeeds { 0.0 <= result.wobble <= result.wobble_as_given }
@@ -266,7 +272,7 @@ pub fn lay_out(series: [Series], canvas: Extent, options: Options = Options {}) 
   }
 
   proof thinnest_are_folded(layout.bands, ordered, series)
-  proof empty_bands_are_last(layout.bands, ordered, series)
+  proof empty_bands_are_last(layout.bands, ordered, series, exponent)
   prove holders(ordered, 0) == 1
   prove working.is_drawn_as(layout.bands, samples - 1)
   prove working.is_improvement(samples - 1)

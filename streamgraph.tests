@@ -431,11 +431,33 @@ test "empty bands come last, and the others are drawn just as they are without t
   })
 
   options = Options { thin_share: F64(eighths) / 8.0, max_bands, shared_label: small }
+  expect_empty_last(series, options, 0.0)
+}
+
+test "so do bands of blank series, whatever their tiny values are" (
+  rows: Gappy,
+  specks: [[Level; 3]; 9],
+  eighths: Level,
+  max_bands: Limit?,
+) {
+  // The others are whole multiples of a power of two, so the specks can't tip how they're rounded.
+  (unit, speck) = each((1.0, 5e-11), (1.0, F64.from_bits(1)), ((1.0).ldexp(60), 1.0))
+  series = List.filled_by(rows.size, at => {
+    (levels, size) = if rows[at] is some(row) { (row, unit) } else { (specks[at], speck) }
+    one("series {at}", levels.map(n => F64(n) * size))
+  })
+
+  options = Options { thin_share: F64(eighths) / 8.0, max_bands, shared_label: small }
+  expect_empty_last(series + [one("river", [unit, 0.0, unit])], options, 8.0 * speck)
+}
+
+// The series that are blank are those with no value over the limit.
+fn expect_empty_last(series: [Series], options: Options, limit: F64) {
   layout = lay_out(series, canvas, options)
   expect_rules(series, canvas, layout)
 
   empty = layout.bands
-    .filter(band => band.series.all(at => series[at].values == [0.0, 0.0, 0.0]))
+    .filter(band => band.series.all(at => series[at].values.all(value => value <= limit)))
     .sorted_by(band => (band.is_shared(), band.series[0]))
   others = layout.bands[..layout.bands.size - empty.size]
   expect layout.bands[others.size..] == empty
@@ -446,6 +468,22 @@ test "empty bands come last, and the others are drawn just as they are without t
   without = lay_out(kept.map(at => series[at]), canvas, options)
   renumbered = without.bands.map(band => Band { ..band, series: band.series.map(at => kept[at]) })
   expect Layout { ..layout, bands: others } == Layout { ..without, bands: renumbered }
+}
+
+test "the limit for blank is a share of the greatest total, at any scale and on any canvas" (
+  peak: u32,
+  copies: Limit,
+  power: i8,
+) {
+  value = decimal(Int(peak) + 1, power)
+  total = value * F64(copies)
+  (share, last) = each((4.6e-10, "speck"), (9.4e-10, "zeros"))
+  series = [zeros("zeros"), one("speck", [0.0, share * total])].list()
+    + List.filled(copies, one("river", [value, 0.0]))
+
+  (height, scale) = each((100.0, none), (1e-30, none), (1e30, some(1e-30 / total)))
+  bands = lay_out(series, sized(300.0, height), Options { thin_share: 0.0, scale }).bands
+  expect bands[bands.size - 1].name == last
 }
 
 type Percent = Int where 1 <= it <= 100

@@ -21,11 +21,16 @@ proof fn empty_is_flat(
   }
 }
 
-proof fn empty_bands_are_last(bands: [Band], layers: [Layer], series: [Series]) {
+proof fn empty_bands_are_last(
+  bands: [Band],
+  layers: [Layer],
+  series: [Series],
+  exponent: units.Exponent,
+) {
   spec rows = series.map(one => one.values)
 
   require bands.size == layers.size and every k, band in bands { band.series == layers[k].series }
   require order.has_empty_last(layers, rows)
 
-  claim has_empty_last(bands, series)
+  claim has_empty_last(bands, series, exponent)
 }

@@ -90,6 +90,15 @@ spec fn is_nearest(units: Int, value: F64, exponent: Exponent) -> Bool {
   0 <= units <= 1 << total_bits and (F64(units) - value.ldexp(-exponent)).abs() <= 0.5001
 }
 
+pub spec fn is_blank(row: [F64], exponent: Exponent) -> Bool {
+  every value in row { is_too_small(value, exponent) }
+}
+
+// The value is zero, or under half a unit, and so is rounded to nothing.
+spec fn is_too_small(value: F64, exponent: Exponent) -> Bool {
+  value == 0.0 or value.ldexp(-exponent).round() == 0.0
+}
+
 // The data for which rounding errors are bounded by proof. Other data is drawn too.
 pub spec fn is_ordinary(rows: [List<F64>], samples: Int) -> Bool {
   rows.size <= 10_000
