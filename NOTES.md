@@ -15,8 +15,9 @@
    its sizes at the least zoom gets a label.
 6. Nothing is drawn outside my canvas.
 7. Data that can't be drawn is refused with a reason, and never drawn wrongly.
-8. A band that's empty never changes how the other bands are drawn, wherever its series were in my
-   list.
+8. A band of nothing but blank series is empty. It comes after all the others, and never changes
+   how they're drawn, wherever its series were in my list. For zeros that's exact. Tiny values may
+   tip how the others are rounded.
 9. A label is never squashed: its box is the size that the band says it used, times the zoom that it
    reports, and that zoom is within my limits.
 10. Nothing about labels ever changes the bands' order, outlines, scale or wobble.
@@ -29,10 +30,11 @@
 - Of series with equal peaks, the later ones are folded first.
 - A peak that's exactly at `thin_share`, such as 0.6 beside 30, isn't thin. To allow for rounding,
   nor is one that falls short of it by about one part in 1e15 or less.
-- A series of zeros can be folded like any other, and an empty band counts toward `max_bands`.
+- A blank series can be folded like any other, and an empty band counts toward `max_bands`.
 - A shared band that holds anything is ordered like any other, so it may lie in the middle.
-- Only zeros make a band empty. One whose values are too small to draw, under about a billionth of
-  the stream, is ordered with the rest, and no swap carries a band across it.
+- A blank series' values still count toward the stream's greatest total. If they carry it up to a
+  power of two, the others are rounded twice as coarsely, which can tip a close choice of order.
+- Each series is judged blank by itself, so a shared band of them is empty whatever they add up to.
 - A band is calm if the sum of its squared changes is small, whatever its thickness.
 - The result wobbles no more than the order given, and no more than the order with the calm bands in
   the middle. Less wobble wins over calm, so a calm band can end up on the outside.

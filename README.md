@@ -37,9 +37,14 @@ demo/main.stet draws thirty series as an SVG picture:
   be finite and not negative. Otherwise `lay_out` fails with a `Problem` that says what's wrong.
 - **The canvas** has its origin at the top left, and `layout.bands` runs from top to bottom. A band
   is `layout.scale` times its value thick, and `band.series` says which series it shows.
-- **A band is empty** if all the values of all its series are zero. Empty bands come last, as lines
-  along the stream's bottom edge, in the order given and with a shared one last. The other bands,
-  the scale and both wobbles are exactly what they'd be without them.
+- **A series is blank** if each of its values is zero or too small to draw, which is under about a
+  billionth of the stream. Exactly, the limit is the next power of two above the greatest total at
+  any sample, divided by 2^31. That's between 4.6e-10 and 9.4e-10 of that total, whatever the canvas,
+  the scale and the labels.
+- **A band is empty** if all its series are blank. Empty bands come last, as lines along the stream's
+  bottom edge, in the order given and with a shared one last. The other bands, the scale and both
+  wobbles are what they'd be without them. That's exact for zeros, while tiny values can tip how the
+  others are rounded.
 - **Draw the edges as straight lines** between samples. A smoothed curve could cut into a label.
 - **A label** goes where its band has most height to spare, and may touch the edges, so include any
   margin in its size.
@@ -159,7 +164,9 @@ Of every layout:
   band has the ones in the options.
 - There are no more than `max_bands` bands, and no folded series has a higher peak than one that
   keeps its own band.
-- Empty bands come after all the others, in the order given, with a shared one last.
+- Empty bands come after all the others, in the order given, with a shared one last. Here a series
+  is blank if all its values are rounded to nothing for drawing. Just where that limit lies is only
+  tested.
 - Neighbors meet exactly: at every sample, a band's bottom is the next one's top. That a sample has
   the same x in every band is only tested.
 - Each band runs from the canvas's left side to its right, stays on it, and is never upside down.
@@ -212,8 +219,7 @@ points on the canvas. Only a bug could make that fail too.
   series, rounding can still get an exact fit refused.
 - That the reported wobbles are in the terms given above, as a share of the greatest thickness.
   The proofs would allow both to be reported as 0.
-- That the rest of the layout is exactly what it would be without the empty bands, by comparing the
-  two.
+- That the rest of the layout is what it would be without the empty bands, by comparing the two.
 - That the samples are evenly spaced in every band, and the corners that `polygon()` gives.
 - That a place is found for a box whenever its band has room, by comparing with a scan along the
   band, and where in the band it goes.

@@ -8,7 +8,7 @@ import ./stages/anchors
 import ./stages/fitting { Sizes }
 import ./stages/folding
 import ./stages/geometry
-import ./stages/layers { Layer, are_zeros, holders, total_at }
+import ./stages/layers { Layer, holders, total_at }
 import ./stages/movement { Yardstick }
 import ./stages/order
 import ./stages/powers
@@ -223,13 +223,8 @@ pub fn lay_out(series: [Series], canvas: Extent, options: Options = Options {}) 
   singles = units.to_layers(rows, exponent)
   max_bands = options.max_bands else series.size
   given = folding.fold(singles, rows, samples, options.thin_share, max_bands)
-  prove every layer in given {
-    if are_zeros(layer.series, rows) { layer.is_flat(samples - 1) }
-  } by {
-    if are_zeros(layer.series, rows) { empty_is_flat(layer, singles, rows, exponent, samples) }
-  }
-
-  ordered = order.arrange(given, rows, samples - 1)
+  proof empty_is_flat(given, singles, series, exponent, samples)
+  ordered = order.arrange(given, samples - 1)
 
   edges = stack.edges_of(ordered, samples - 1)
   full = Projection.fitting(edges, canvas.height)
@@ -240,7 +235,7 @@ pub fn lay_out(series: [Series], canvas: Extent, options: Options = Options {}) 
   prove filled.is_tight_stack_of(series, canvas)
   (view, scale) = if options.scale is some(wanted) {
     // The baseline is rounded at each sample, and so is each series that isn't all zeros.
-    roundings = samples + singles.count(layer => not layer.is_empty(rows))
+    roundings = samples + rows.count(row => row.any(value => value != 0.0))
     (full.at_scale(wanted, exponent, roundings) else fail :scale_too_large, wanted)
   } else {
     (full, full.scale(exponent) else fail :out_of_scale)

@@ -387,9 +387,9 @@ test "if every band is empty, they keep the order given" {
   }
 }
 
-test "a band isn't empty just because it's too thin to draw" {
+test "a band that's too thin to draw is empty" {
   series = [zeros("zeros"), one("speck", [0.0, 1e-15]), one("river", [1.0, 1.0])]
-  expect summary(series, Options { thin_share: 0.0 }) == "speck river zeros: 0.0000"
+  expect summary(series, Options { thin_share: 0.0 }) == "river zeros speck: 0.0000"
 }
 
 test "a series that's zero but for rounding lies along the bottom too" {
@@ -1049,7 +1049,7 @@ test "a lone series fits at the canvas's height over its peak" (cycle: [Percent;
   expect_just_fits([one("lone", values)], values.max() else panic("it has values"))
 }
 
-test "no more is allowed for rounding than a millionth, or for empty bands" {
+test "no more is allowed for rounding than a millionth, or for series of zeros" {
   long = [one("long", List.filled(5000, 1.0))]
   expect lay_out(long, canvas, Options { scale: 100.00009 }).scale == 100.00009
   expect lay_out(long, canvas, Options { scale: 100.00011 }) fails :scale_too_large
@@ -1057,6 +1057,12 @@ test "no more is allowed for rounding than a millionth, or for empty bands" {
   series = steady([1.0]) + List.filled(each(0, 50), zeros("empty"))
   expect lay_out(series, canvas, Options { scale: 100.00000029 }).scale == 100.00000029
   expect lay_out(series, canvas, Options { scale: 100.00000031 }) fails :scale_too_large
+}
+
+test "a blank series that isn't all zeros adds to what's allowed for rounding" {
+  series = steady([1.0, 1e-12])
+  expect lay_out(series, canvas, Options { scale: 100.00000039 }).scale == 100.00000039
+  expect lay_out(series, canvas, Options { scale: 100.00000041 }) fails :scale_too_large
 }
 
 // What no scale may change.

@@ -1,22 +1,59 @@
-// Why a band that's empty in the caller's numbers has no thickness in whole units, and comes last.
+// Why the bands whose series are all blank are those with no thickness in whole units, and come
+// last.
 
 part of streamgraph
 
+spec fn are_flat_if_blank(layers: [Layer], series: [Series], exponent: units.Exponent) -> Bool {
+  every layer in layers {
+    layer.is_flat() == every at in layer.series { is_blank(series, at, exponent) }
+  }
+}
+
 proof fn empty_is_flat(
-  layer: Layer,
+  layers: [Layer],
   singles: [Layer],
-  rows: [List<F64>],
+  series: [Series],
   exponent: units.Exponent,
   samples: Int,
 ) {
-  require are_zeros(layer.series, rows) and every row in rows { row.size == samples }
-  require units.is_rounding_of(singles, rows, exponent)
-  require folding.is_sum_of_series(layer, singles, samples)
-  claim layer.is_flat(samples - 1)
+  require every at, single in singles {
+    single.thickness.size == samples and single.is_flat() == is_blank(series, at, exponent)
+  }
 
-  prove every sample in 0..samples { layer.at(sample) == 0 } by {
-    prove every at in layer.series { folding.thickness_of(singles, at, sample) == 0 } by {
-      powers.zero_stays_zero(rows[at][sample], -exponent)
+  require every layer in layers {
+    layer.thickness.size == samples
+      and layer.has_series_below(singles.size)
+      and folding.is_sum_of_series(layer, singles, samples)
+  }
+
+  claim are_flat_if_blank(layers, series, exponent)
+
+  prove every layer in layers {
+    layer.is_flat() == every at in layer.series { singles[at].is_flat() }
+  } by {
+    sum_is_flat(layer, singles, samples)
+  }
+}
+
+proof fn sum_is_flat(layer: Layer, singles: [Layer], samples: Int) {
+  require layer.thickness.size == samples
+    and every single in singles { single.thickness.size == samples }
+  require layer.has_series_below(singles.size) and folding.is_sum_of_series(layer, singles, samples)
+  claim if layer.is_flat() {
+    every at in layer.series { singles[at].is_flat() }
+  }
+
+  claim if every at in layer.series { singles[at].is_flat() } { layer.is_flat() }
+
+  prove every at in layer.series {
+    every sample in 0..samples { singles[at].thickness[sample] <= layer.thickness[sample] }
+  } by {
+    prove folding.thickness_of(singles, at, sample) <= layer.at(sample)
+  }
+
+  if every at in layer.series { singles[at].is_flat() } {
+    prove every sample in 0..samples { layer.at(sample) == 0 } by {
+      prove every at in layer.series { folding.thickness_of(singles, at, sample) == 0 }
     }
   }
 }
@@ -27,10 +64,8 @@ proof fn empty_bands_are_last(
   series: [Series],
   exponent: units.Exponent,
 ) {
-  spec rows = series.map(one => one.values)
-
   require bands.size == layers.size and every k, band in bands { band.series == layers[k].series }
-  require order.has_empty_last(layers, rows)
+  require order.has_empty_last(layers) and are_flat_if_blank(layers, series, exponent)
 
   claim has_empty_last(bands, series, exponent)
 }

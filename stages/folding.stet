@@ -21,6 +21,10 @@ pub fn fold(
   claim every layer in result { is_sum_of_series(layer, layers, samples) }
   claim every layer in result { layer.has_series_below(layers.size) }
   claim every sample in 0..samples { total_at(result, sample) == total_at(layers, sample) }
+  claim if every layer in layers { layer.thickness.size == samples } {
+    every layer in result { layer.thickness.size == samples }
+  }
+
   claim is_in_given_order(result) and result.size <= max_bands
   claim every first in result {
     every second in result { is_fair(first.series, second.series, rows) }

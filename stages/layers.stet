@@ -13,23 +13,16 @@ pub fn Layer.weight(self, step: Int) -> Int { @thickness[step] + @thickness[step
 
 pub fn Layer.growth(self, step: Int) -> Int { @thickness[step + 1] - @thickness[step] }
 
-// Whether all the values of all its series are zero. Having no thickness isn't enough, since values
-// that are rounded to nothing can still change the unit, and so how the others are rounded.
-pub fn Layer.is_empty(self, rows: [List<F64>]) -> Bool {
-  claim result == are_zeros(@series, rows)
+// Whether all its series are blank, which is to say that each of their values was rounded to 0.
+pub fn Layer.is_empty(self) -> Bool {
+  claim result == @is_flat()
 
-  @series.all(at => rows[at].all(value => value == 0.0))
-}
-
-pub spec fn are_zeros(series: [Int], rows: [List<F64>]) -> Bool {
-  every at in series {
-    0 <= at < rows.size and every value in rows[at] { value == 0.0 }
-  }
+  @thickness.all(units => units == 0)
 }
 
 // It has no thickness at any sample.
-pub spec fn Layer.is_flat(self, steps: Int) -> Bool {
-  every sample in 0..=steps { @at(sample) == 0 }
+pub spec fn Layer.is_flat(self) -> Bool {
+  every units in @thickness { units == 0 }
 }
 
 // A layer's thickness, for claims, which need an answer for any sample.

@@ -3,30 +3,26 @@
 part proofs/order
 
 import ./folding { comes_before, is_in_given_order }
-import ./layers { Layer, are_zeros }
+import ./layers { Layer }
 import ./wobble { Motion, measure, push_of, swap_effect, wobble_of }
 
-// Takes the layers, and the row of values for each series. The empty layers go last, in the order
-// they came in. A swap with one gains nothing, so among the others it would be a wall.
-pub fn arrange(layers: [Layer], rows: [List<F64>], steps: Size) -> List<Layer> {
-  proved require every layer in layers {
-    if are_zeros(layer.series, rows) { layer.is_flat(steps) }
-  }
-
+// The empty layers go last, in the order they came in. A swap with one gains nothing, so among the
+// others it would be a wall.
+pub fn arrange(layers: [Layer], steps: Size) -> List<Layer> {
   claim is_permutation(result, layers)
-  claim if is_in_given_order(layers) { has_empty_last(result, rows) }
+  claim if is_in_given_order(layers) { has_empty_last(result) }
   claim wobble_of(result, steps) <= wobble_of(layers, steps)
   claim is_settled(result, steps)
   claim terminates
 
-  filled = layers.filter(layer => not layer.is_empty(rows))
-  empty = layers.filter(layer => layer.is_empty(rows))
+  filled = layers.filter(layer => not layer.is_empty())
+  empty = layers.filter(layer => layer.is_empty())
   settled = settle(filled, steps)
   proof {
-    empty_can_go(layers, rows, steps)
+    empty_can_go(layers, steps)
     flat_can_follow(settled, empty, steps)
     stays_settled(settled, empty, steps)
-    if is_in_given_order(layers) { empty_keep_order(layers, rows) }
+    if is_in_given_order(layers) { empty_keep_order(layers) }
   }
 
   settled + empty
@@ -155,10 +151,10 @@ fn total(motions: [Motion]) -> i128 {
 }
 
 // Only an empty layer ever follows an empty one, and they're in the order given.
-pub spec fn has_empty_last(layers: [Layer], rows: [List<F64>]) -> Bool {
+pub spec fn has_empty_last(layers: [Layer]) -> Bool {
   every k in 1..layers.size {
-    if are_zeros(layers[k - 1].series, rows) {
-      are_zeros(layers[k].series, rows) and comes_before(layers[k - 1].series, layers[k].series)
+    if layers[k - 1].is_flat() {
+      layers[k].is_flat() and comes_before(layers[k - 1].series, layers[k].series)
     }
   }
 }

@@ -60,6 +60,9 @@ fn greatest_total(rows: [List<F64>], samples: Size, shift: Exponent) -> F64 {
 pub fn to_layers(rows: [List<F64>], exponent: Exponent) -> List<Layer> {
   claim result.size == rows.size and every at, layer in result { layer.series == [at] }
   claim is_rounding_of(result, rows, exponent)
+  claim every at, layer in result {
+    layer.thickness.size == rows[at].size and layer.is_flat() == is_blank(rows[at], exponent)
+  }
 
   List.filled_by(rows.size, at => Layer {
     series: [at],
@@ -69,12 +72,15 @@ pub fn to_layers(rows: [List<F64>], exponent: Exponent) -> List<Layer> {
 
 fn to_units(value: F64, exponent: Exponent) -> Size {
   claim is_nearest(result, value, exponent)
+  claim (result == 0) == is_too_small(value, exponent)
 
+  proof if value == 0.0 { powers.zero_stays_zero(value, -exponent) }
   nearest(value.ldexp(-exponent))
 }
 
 fn nearest(units: F64) -> Size {
   claim result <= 1 << total_bits and (F64(result) - units).abs() <= 0.5001
+  claim (result == 0) == (units.round() == 0.0)
 
   units.round().to_int(0, 1 << total_bits) else panic("a value is at most the greatest total")
 }

@@ -21,39 +21,31 @@ proof fn wobble_alike(a: [Layer], b: [Layer], steps: Int) {
   }
 }
 
-proof fn empty_can_go(layers: [Layer], rows: [List<F64>], steps: Int) {
-  require every layer in layers {
-    if are_zeros(layer.series, rows) { layer.is_flat(steps) }
-  }
-
-  spec filled = layers.filter(layer => not are_zeros(layer.series, rows))
+proof fn empty_can_go(layers: [Layer], steps: Int) {
+  spec filled = layers.filter(layer => not layer.is_flat())
 
   claim wobble_of(filled, steps) == wobble_of(layers, steps)
 
   prove every step in 0..steps { move_alike(filled, layers, step) } by {
-    empty_add_nothing(layers, rows, step)
+    empty_add_nothing(layers, step)
   }
 
   wobble_alike(filled, layers, steps)
 }
 
-proof fn empty_add_nothing(layers: [Layer], rows: [List<F64>], step: Int) {
-  require every layer in layers {
-    if are_zeros(layer.series, rows) { layer.at(step) == 0 and layer.at(step + 1) == 0 }
-  }
-
-  claim move_alike(layers.filter(layer => not are_zeros(layer.series, rows)), layers, step)
+proof fn empty_add_nothing(layers: [Layer], step: Int) {
+  claim move_alike(layers.filter(layer => not layer.is_flat()), layers, step)
 
   if layers.last() is some(last) {
     spec before = layers[..layers.size - 1]
-    empty_add_nothing(before, rows, step)
+    empty_add_nothing(before, step)
     wobble.add_layer(before, last, step)
-    wobble.add_layer(before.filter(layer => not are_zeros(layer.series, rows)), last, step)
+    wobble.add_layer(before.filter(layer => not layer.is_flat()), last, step)
   }
 }
 
 proof fn flat_can_follow(layers: [Layer], flat: [Layer], steps: Int) {
-  require every layer in flat { layer.is_flat(steps) }
+  require every layer in flat { layer.is_flat() }
   claim wobble_of(layers + flat, steps) == wobble_of(layers, steps)
 
   if flat.last() is some(last) {
@@ -64,7 +56,7 @@ proof fn flat_can_follow(layers: [Layer], flat: [Layer], steps: Int) {
 }
 
 proof fn stays_settled(layers: [Layer], flat: [Layer], steps: Int) {
-  require is_settled(layers, steps) and every layer in flat { layer.is_flat(steps) }
+  require is_settled(layers, steps) and every layer in flat { layer.is_flat() }
   claim is_settled(layers + flat, steps)
 
   spec all = layers + flat
@@ -79,7 +71,7 @@ proof fn stays_settled(layers: [Layer], flat: [Layer], steps: Int) {
 }
 
 proof fn flat_swap_is_idle(layers: [Layer], k: Int, steps: Int) {
-  require 0 <= k < layers.size - 1 and layers[k + 1].is_flat(steps)
+  require 0 <= k < layers.size - 1 and layers[k + 1].is_flat()
   claim wobble_of(layers.swapped(k, k + 1), steps) == wobble_of(layers, steps)
 
   prove every step in 0..steps { move_alike(layers.swapped(k, k + 1), layers, step) } by {
@@ -90,15 +82,15 @@ proof fn flat_swap_is_idle(layers: [Layer], k: Int, steps: Int) {
   wobble_alike(layers.swapped(k, k + 1), layers, steps)
 }
 
-proof fn empty_keep_order(layers: [Layer], rows: [List<F64>]) {
+proof fn empty_keep_order(layers: [Layer]) {
   require is_in_given_order(layers)
 
-  spec empty = layers.filter(layer => are_zeros(layer.series, rows))
+  spec empty = layers.filter(layer => layer.is_flat())
 
   claim is_in_given_order(empty)
   claim if empty.last() is some(last) {
     last == layers[layers.size - 1] or comes_before(last.series, layers[layers.size - 1].series)
   }
 
-  if layers.last() is some(last) { empty_keep_order(layers[..layers.size - 1], rows) }
+  if layers.last() is some(last) { empty_keep_order(layers[..layers.size - 1]) }
 }
