@@ -417,6 +417,32 @@ test "blank series and series of zeros are folded and ordered alike" {
   expect summary([e].list() + abc + [d], unfolded) == "A C B E D: 0.0201"
 }
 
+const thick_and_thin: List<Series> = [one("A", [100.0, 100.0]), one("B", [1.0, 1.0])]
+
+test "a blank series doesn't cost the one other thin series its band" {
+  series = thick_and_thin + [one("C", [0.0, each(0.0, 5.6e-17)])]
+  expect summary(series) == "B A C: 0.0000"
+  expect lay_out(series, canvas).scale.is_near(100.0 / 101.0, 1e-12)
+  expect summary(abc + [zeros("D"), one("E", [0.1, 0.1])]) == "B C E A D: 0.0250"
+}
+
+test "blank series are folded without the one other thin series" {
+  series = thick_and_thin + [zeros("C"), zeros("D")]
+  options = Options { max_bands: each(none, 3) }
+  expect summary(series, options) == "B A Other: 0.0000"
+  expect folded(series, options) == [2, 3]
+  expect_empty_last(series, options, 0.0)
+}
+
+test "a thin series is folded with blank ones if the limit forces it, or another is thin too" {
+  series = thick_and_thin + [zeros("C")]
+  expect summary(series, Options { max_bands: 2 }) == "Other A: 0.0000"
+  expect folded(series, Options { max_bands: 2 }) == [1, 2]
+
+  expect summary(series + [one("D", [1.0, 1.0])]) == "Other A: 0.0000"
+  expect folded(series + [one("D", [1.0, 1.0])]) == [1, 2, 3]
+}
+
 // Each none is a series of zeros.
 type Gappy = List<[Level; 3]?> where 1 <= it.size <= 9
 
