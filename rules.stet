@@ -106,6 +106,14 @@ spec fn is_empty(band: Band, series: [Series], exponent: units.Exponent) -> Bool
   every at in band.series { is_blank(series, at, exponent) }
 }
 
+// A band with these members is the shared one, though just one of them isn't blank.
+spec fn hides_one_among_blanks(members: [Int], series: [Series], exponent: units.Exponent) -> Bool {
+  members.size > 1 and any only in members {
+    every at in members { is_blank(series, at, exponent) == (at != only) }
+  }
+}
+
+// A series is blank by the unit that the layout is drawn in, which is 2^exponent.
 spec fn is_blank(series: [Series], at: Int, exponent: units.Exponent) -> Bool {
   0 <= at < series.size and units.is_blank(series[at].values, exponent)
 }

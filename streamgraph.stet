@@ -166,11 +166,14 @@ pub fn lay_out(series: [Series], canvas: Extent, options: Options = Options {}) 
   }
 
   // Bands of nothing but blank series come after all the others, so they never keep two of those
-  // from trading places. A series is blank by the unit that the layout is drawn in.
+  // from trading places. Nor do blank series cost another its band, unless there's none to spare.
   claim if succeeds {
     any working: Working {
       working.has_unit_of(result.bands, series)
         and has_empty_last(result.bands, series, working.exponent)
+        and (options.max_bands == result.bands.size or every band in result.bands {
+          not hides_one_among_blanks(band.series, series, working.exponent)
+        })
     }
   }
 

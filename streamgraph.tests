@@ -280,6 +280,12 @@ fn folded_plainly(peaks: [F64], options: Options) -> List<Int> {
     }
   }
 
+  // Here only zeros are blank.
+  if shared.filter(at => peaks[at] > 0.0) is [only] {
+    shared.retain(at => at != only)
+    kept.push(only)
+  }
+
   while options.max_bands is some(limit) and kept.size + min(shared.size, 1) > limit {
     var thinnest = 0
     for place, at in kept {
@@ -475,6 +481,18 @@ test "so do bands of blank series, whatever their tiny values are" (
 
   options = Options { thin_share: F64(eighths) / 8.0, max_bands, shared_label: small }
   expect_empty_last(series + [one("river", [unit, 0.0, unit])], options, 8.0 * speck)
+}
+
+test "blank series are folded just as zeros are in the plain version" (
+  peaks: [Level?; 6],
+  eighths: Level,
+  max_bands: Limit?,
+) {
+  levels = peaks.map(peak => F64(peak else 0)) + [8.0]
+  speck = each(0.0, 1e-12)
+  series = steady(levels.map(level => max(level, speck)))
+  options = Options { thin_share: F64(eighths) / 8.0, max_bands }
+  expect folded(series, options) == folded_plainly(levels, options)
 }
 
 // The series that are blank are those with no value over the limit.
