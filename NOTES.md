@@ -24,9 +24,12 @@
 11. Charts that are drawn with the same given scale show equal values equally thick.
 12. The scale never changes which series are folded, the bands' order or either wobble.
 13. A program that uses the package as README.md shows can be released.
+14. A series that isn't blank is never folded with only blank ones, unless `max_bands` forces it.
 
 ## Other rules that a user would notice
 - A lone thin series keeps its own band, since folding it would save nothing and lose its name.
+- `max_bands` is always met by folding the thinnest. A thicker series is never folded to let a thin
+  one keep its band.
 - Of series with equal peaks, the later ones are folded first.
 - A peak that's exactly at `thin_share`, such as 0.6 beside 30, isn't thin. To allow for rounding,
   nor is one that falls short of it by about one part in 1e15 or less.

@@ -72,6 +72,9 @@ demo/main.stet draws thirty series as an SVG picture:
 | `max_zoom` | 1 | The greatest, which has to be finite and at least 1. |
 | `scale` | none | Canvas units for each unit of value, finite and above 0. With none, the stream fills the canvas. |
 
+If just one of the thin series isn't blank, it keeps its own band, unless `max_bands` can't be met
+without folding it. The blank ones are then folded as if they were the only thin ones.
+
 Sixty series of 1,000 samples take about 20 ms, and of 100,000 samples about 3 s. With zooms from
 0.6 to 3 and three shapes for each series, they take about 0.15 s and 15 s.
 
@@ -167,6 +170,8 @@ Of every layout:
 - Empty bands come after all the others, in the order given, with a shared one last. Here a series
   is blank if all its values are rounded to nothing for drawing. Just where that limit lies is only
   tested.
+- A series that isn't blank is never folded with only blank ones, unless there are already
+  `max_bands` bands.
 - Neighbors meet exactly: at every sample, a band's bottom is the next one's top. That a sample has
   the same x in every band is only tested.
 - Each band runs from the canvas's left side to its right, stays on it, and is never upside down.

@@ -271,6 +271,10 @@ pub fn lay_out(series: [Series], canvas: Extent, options: Options = Options {}) 
 
   proof thinnest_are_folded(layout.bands, ordered, series)
   proof empty_bands_are_last(layout.bands, ordered, series, exponent)
+  proof if options.max_bands != ordered.size {
+    none_is_hidden(layout.bands, ordered, singles, series, exponent)
+  }
+
   prove holders(ordered, 0) == 1
   prove working.is_drawn_as(layout.bands, samples - 1)
   prove working.is_improvement(samples - 1)

@@ -244,7 +244,7 @@ test "a series is thin by its peak, wherever that is, and not by its sum" {
 fn steady(values: [F64]) -> List<Series> { values.map(value => one("steady", [value, value])) }
 
 test "by default, a series is folded if it's under 2% of the highest" {
-  expect folded(steady([10_000.0, 200.0, 199.0, 0.0])) == [2, 3]
+  expect folded(steady([10_000.0, 200.0, 199.0, 0.0, 1.0])) == [2, 3, 4]
 }
 
 test "a series that's exactly at the share isn't folded" {
@@ -362,8 +362,8 @@ test "a shared band of nothing but zeros is empty" {
 
 test "a shared band that holds anything is ordered like any other" {
   series = abc + [zeros("D"), one("E", [0.1, 0.1])]
-  expect summary(series) == "B C Other A: 0.0250"
-  expect folded(series) == [3, 4]
+  expect summary(series, Options { max_bands: 4 }) == "B C Other A: 0.0250"
+  expect folded(series, Options { max_bands: 4 }) == [3, 4]
 }
 
 test "a band that's zero at only some samples isn't empty" {
@@ -544,9 +544,9 @@ test "a series is thin just if it's under the share in the caller's own decimals
 ) {
   hundredth = Int(n) + 1
   at_share = percent * hundredth
-  digits = [100 * hundredth, at_share + 1, at_share, at_share - 1, 0]
+  digits = [100 * hundredth, at_share + 1, at_share, at_share - 1, at_share - 1, 0]
   series = steady(digits.map(peak => decimal(min(peak, digits[0]), power)))
-  expect folded(series, Options { thin_share: decimal(percent, -2) }) == [3, 4]
+  expect folded(series, Options { thin_share: decimal(percent, -2) }) == [3, 4, 5]
 }
 
 test "each band gets its own label, if it has a size and there's room" {

@@ -1,5 +1,4 @@
-// Why the bands whose series are all blank are those with no thickness in whole units, and come
-// last.
+// Why what's proved of layers with no thickness in whole units holds of the caller's blank series.
 
 part of streamgraph
 
@@ -68,4 +67,19 @@ proof fn empty_bands_are_last(
   require order.has_empty_last(layers) and are_flat_if_blank(layers, series, exponent)
 
   claim has_empty_last(bands, series, exponent)
+}
+
+proof fn none_is_hidden(
+  bands: [Band],
+  layers: [Layer],
+  singles: [Layer],
+  series: [Series],
+  exponent: units.Exponent,
+) {
+  require bands.size == layers.size and every k, band in bands { band.series == layers[k].series }
+  require singles.size == series.size
+    and every at, single in singles { single.is_flat() == is_blank(series, at, exponent) }
+  require every layer in layers { not folding.hides_one(layer.series, singles) }
+
+  claim every band in bands { not hides_one_among_blanks(band.series, series, exponent) }
 }

@@ -30,7 +30,10 @@ pub fn fold(
     every second in result { is_fair(first.series, second.series, rows) }
   }
 
-  is_folded = choose(rows.map(row => peak(row)), thin_share, max_bands)
+  claim (result.size == max_bands and max_bands < layers.size)
+    or every layer in result { not hides_one(layer.series, layers) }
+
+  is_folded = choose(rows.map(row => peak(row)), layers, thin_share, max_bands)
   var kept = List<Layer>(), shared = Layer { series: [], thickness: List.filled(samples, Size(0)) }
   for at, layer in layers {
     invariant every series: Int {
@@ -43,6 +46,10 @@ pub fn fold(
     invariant kept.size + shared.series.size == at
     invariant (every one in kept { one.series[0] >= 0 and not is_folded[one.series[0]] })
       and every series in shared.series { 0 <= series < at and is_folded[series] }
+    invariant every series in 0..at {
+      if is_folded[series] { shared.series.has(series) }
+    }
+
     invariant every sample in 0..samples {
       total_at(kept, sample) + shared.at(sample) == total_at(layers[..at], sample)
     }
@@ -58,8 +65,8 @@ pub fn fold(
 fn peak(row: [F64]) -> F64 { row.max() else panic("there's at least one sample") }
 
 // Says for each series whether it's folded.
-fn choose(peaks: [F64], thin_share: F64, max_bands: Int) -> List<Bool> {
-  require peaks.all(own => own >= 0.0)
+fn choose(peaks: [F64], layers: [Layer], thin_share: F64, max_bands: Int) -> List<Bool> {
+  require peaks.all(own => own >= 0.0) and layers.size == peaks.size
   claim result.size == peaks.size and result.count_of(true) != 1
   claim peaks.size <= max_bands or peaks.size - result.count_of(true) < max_bands
   claim every i in 0..peaks.size {
@@ -68,18 +75,24 @@ fn choose(peaks: [F64], thin_share: F64, max_bands: Int) -> List<Bool> {
     }
   }
 
+  claim peaks.size - result.count_of(true) + 1 == max_bands or every i in 0..peaks.size {
+    if result[i] and not layers[i].is_flat() {
+      any j in 0..peaks.size { j != i and result[j] and not layers[j].is_flat() }
+    }
+  }
+
   highest = peaks.max() else panic("there's at least one series")
   thin = peaks.count(own => highest > 0.0 and own / highest < thin_share * clearly_under)
+  thinnest_first = List.filled_by(peaks.size, at => at).sorted_by(at => (peaks[at], -at))
+  is_blank = thinnest_first[..thin].map(at => layers[at].is_empty())
 
   // The shared band takes up one of the places.
   extra = if peaks.size > max_bands { peaks.size - max_bands + 1 } else { 0 }
-  count = max(thin, extra)
+  count = max(count_to_fold(is_blank), extra)
 
   // Folding a lone series would save no room, and lose its name.
   var is_folded = List.filled(peaks.size, false)
   if count < 2 { return is_folded }
-
-  thinnest_first = List.filled_by(peaks.size, at => at).sorted_by(at => (peaks[at], -at))
 
   // No series comes up twice, so each pass folds one more.
   prove every j in 0..peaks.size {
@@ -95,6 +108,18 @@ fn choose(peaks: [F64], thin_share: F64, max_bands: Int) -> List<Bool> {
   }
 
   is_folded
+}
+
+// Takes whether each thin series is blank, thinnest first. If just one isn't, folding stops short
+// of it, since the shared band would show nothing else.
+fn count_to_fold(is_blank: [Bool]) -> Int {
+  claim 0 <= result <= is_blank.size
+  claim every i in 0..result {
+    is_blank[i] or any j in 0..result { j != i and not is_blank[j] }
+  }
+
+  first = is_blank.find(false) else return is_blank.size
+  if is_blank[first + 1..].has(false) { is_blank.size } else { first }
 }
 
 fn absorb(edit shared: Layer, layer: Layer, samples: Size) {
@@ -120,6 +145,15 @@ pub spec fn comes_before(first: [Int], second: [Int]) -> Bool {
 pub spec fn is_fair(shared: [Int], own: [Int], rows: [List<F64>]) -> Bool {
   if shared.size < 2 or own.size != 1 { return true }
   every at in shared { peak_of(rows, at) <= peak_of(rows, own[0]) }
+}
+
+// Takes the series of a layer. There are several, and all but one are blank.
+pub spec fn hides_one(series: [Int], singles: [Layer]) -> Bool {
+  series.size > 1 and any only in series {
+    every at in series {
+      (0 <= at < singles.size and singles[at].is_flat()) == (at != only)
+    }
+  }
 }
 
 spec fn peak_of(rows: [List<F64>], series: Int) -> F64 {

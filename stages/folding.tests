@@ -7,7 +7,7 @@ fn groups(peaks: [u8], thin_share: F64, max_bands: Int) -> List<List<Int>> {
 }
 
 test "series under the share are folded, and one that's exactly at it isn't" {
-  expect groups([24, 100, 25, 0], 0.25, 9) == [[1], [2], [0, 3]]
+  expect groups([24, 100, 25, 0, 1], 0.25, 9) == [[1], [2], [0, 3, 4]]
 }
 
 test "a lone thin series keeps its band" { expect groups([100, 1], 0.25, 9) == [[0], [1]] }
