@@ -127,7 +127,12 @@ pub spec fn is_fine_enough(rows: [List<F64>], samples: Int, exponent: Exponent) 
 }
 
 spec fn fills(rows: [List<F64>], sample: Int, exponent: Exponent) -> Bool {
-  every layers: List<Layer> {
-    if is_rounding_of(layers, rows, exponent) { total_at(layers, sample) >= 536_000_000 }
+  every rounded: Rounded {
+    if is_rounding_of(rounded.layers, rows, exponent) {
+      total_at(rounded.layers, sample) >= 536_000_000
+    }
   }
 }
+
+// Unlike a bare list, this needn't be shown to fit in memory, which takes the prover a long search.
+spec data Rounded { layers: List<Layer> }

@@ -5,7 +5,7 @@ part of projection
 proof fn keeps_order(view: Projection, upper: Int, lower: Int) {
   require is_usable_length(view.height) and view.is_within()
   require view.low <= upper <= lower <= view.low + view.span
-  claim 0.0 <= view.y(upper) <= view.y(lower) <= view.height
+  claim 0.0 <= view.y_for(upper) <= view.y_for(lower) <= view.height
 
   if view.span > 0 {
     parts_keep_order(view.length, upper - view.low, lower - view.low, view.span)
@@ -34,7 +34,8 @@ pub proof fn is_between_ends(view: Projection, position: Int) {
 }
 
 proof fn parts_keep_order(length: F64, less: Int, more: Int, whole: Int) {
-  require 0.0 <= length <= F64.max_value() and 0 <= less <= more <= whole and whole > 0
+  require 0.0 <= length <= F64.max_value() and 0 <= less <= more <= whole
+  require 0 < whole <= Int.max_value()
   claim 0.0 <= part_of(length, less, whole) <= part_of(length, more, whole) <= length
   claim part_of(length, 0, whole) == 0.0 and part_of(length, whole, whole) == length
 

@@ -58,12 +58,12 @@ proof fn unit_is_fine(rows: [List<F64>], samples: Int, highest: F64, tallest: F6
       fills(rows, sample, coarse + fine - total_bits)
     }
   } by {
-    prove every layers: List<Layer> {
-      if is_rounding_of(layers, rows, coarse + fine - total_bits) {
-        total_at(layers, sample) >= 536_000_000
+    prove every rounded: Rounded {
+      if is_rounding_of(rounded.layers, rows, coarse + fine - total_bits) {
+        total_at(rounded.layers, sample) >= 536_000_000
       }
     } by {
-      tallest_fills(layers, rows, samples, sample, coarse, tallest)
+      tallest_fills(rounded.layers, rows, samples, sample, coarse, tallest)
     }
   }
 }
