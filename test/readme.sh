@@ -42,3 +42,20 @@ for number in $(seq 2 "$(grep -c '^```stet' "$package/README.md")"); do
   example "$number" | release
   out/main
 done
+
+# Prints a year for the example of one scale, from Drama's values and Comedy's.
+year() {
+  echo "[Series { name: \"Drama\", values: [$1] }, Series { name: \"Comedy\", values: [$2] }],"
+}
+
+# Prints how thick that example says the bands start, with these years in place of its own.
+starts() {
+  example 2 | awk -v years="$*" '!/"Drama"/; /^  years:/ { print "    " years }' > src/main.stet
+  stet run | cut -d ' ' -f 3 | paste -s -d ' ' -
+}
+
+first=$(year "1.0, 2.0" "2.0, 2.0")
+second=$(year "4.0, 5.0" "2.0, 2.0")
+zeros=$(year "0.0, 0.0" "0.0, 0.0")
+expect_equal "$(starts "$first" "$second" "$zeros")" "14.3 28.6 57.1 28.6 0.0 0.0"
+expect_equal "$(starts "$zeros")" "0.0 0.0"
