@@ -59,3 +59,11 @@ second=$(year "4.0, 5.0" "2.0, 2.0")
 zeros=$(year "0.0, 0.0" "0.0, 0.0")
 expect_equal "$(starts "$first" "$second" "$zeros")" "14.3 28.6 57.1 28.6 0.0 0.0"
 expect_equal "$(starts "$zeros")" "0.0 0.0"
+
+# The tallest year fills its canvas, whatever empty or nearly empty years are around it. Its own
+# scale may be over 1, under it or exactly 1, and it may be partly zeros.
+for peak in 0.5 100.0 5000.0; do
+  tallest=$(year "0.0, 0.0" "$peak, 0.0")
+  expect_equal "$(starts "$zeros" "$tallest" "$(year "0.0, 5.6e-17" "0.0, -0.0")" "$zeros")" \
+    "0.0 0.0 100.0 0.0 0.0 0.0 0.0 0.0"
+done
