@@ -84,7 +84,8 @@ whole width, and is centered from top to bottom. Its folding, order and wobbles 
 nor do your label sizes, though a thinner band has less room for them.
 
 If a stream would be too tall for its canvas, `lay_out` fails with `scale_too_large`. The scale that
-it reports when you give none is the largest that fits, so take the least of those:
+it reports when you give none is the largest that fits, so take the least of those. A chart of
+nothing but zeros reports 1 and fits at any scale, so it has no say:
 
 ```stet
 import charts/streamgraph { Extent, Options, Series }
@@ -96,7 +97,9 @@ fn main() {
     [Series { name: "Drama", values: [4.0, 5.0] }, Series { name: "Comedy", values: [2.0, 2.0] }],
   ]
 
-  scale = years.map(year => streamgraph.lay_out(year, canvas).scale).min()
+  // If every year is all zeros, the scale is none, and they're still drawn.
+  nonzero = years.filter(year => year.any(series => series.values.any(value => value > 0.0)))
+  scale = nonzero.map(year => streamgraph.lay_out(year, canvas).scale).min()
   for year in years {
     for band in streamgraph.lay_out(year, canvas, Options { scale }).bands {
       thickness = band.outline.bottom[0] - band.outline.top[0]
@@ -106,8 +109,7 @@ fn main() {
 }
 ```
 
-Use the same other options both times, since folding changes how far a stream drifts. A chart of
-nothing but zeros reports 1 and fits at any scale, so leave it out when you take the least.
+Use the same other options both times, since folding changes how far a stream drifts.
 
 ## Labels that fit their bands
 A series' *shapes* are its `label` and then its `more_shapes`, such as its name on two lines. It may
