@@ -820,6 +820,14 @@ test "each band's label is zoomed where the band is thick" {
   expect bands[3].label is none and bands[3].anchor() is none
 }
 
+test "an empty band gets no label, however small or flat" {
+  (label, min_zoom, y) = each((small, 1e-300, 46.0), (sized(40.0, 0.0), 1.0, 50.0))
+  bands =
+    lay_out([block(label), Series { ..zeros("B"), label }], canvas, Options { min_zoom }).bands
+  expect bands[0].label == rect(40.0, label.height, 130.0, y) and bands[0].fit?.zoom == 1.0
+  expect bands[1].label is none and bands[1].fit is none and bands[1].anchor() is none
+}
+
 test "zooms that are out of range are refused" {
   min_zoom = each(0.0, -0.5, 1.5, F64.nan())
   max_zoom = each(0.9, F64.infinity(), F64.nan())
