@@ -147,6 +147,10 @@ spec fn has_label_inside(band: Band) -> Bool {
   if band.label is some(box) { band.outline.encloses(box) } else { true }
 }
 
+spec fn is_bare_if_unseen(band: Band) -> Bool {
+  band.outline.top != band.outline.bottom or (band.label is none and band.fit is none)
+}
+
 spec fn is_named_for(band: Band, series: [Series], options: Options) -> Bool {
   (name, sizes) = given_for(band, series, options) else return false
   if band.name != name { return false }

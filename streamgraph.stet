@@ -204,6 +204,11 @@ pub fn lay_out(series: [Series], canvas: Extent, options: Options = Options {}) 
     every band in result.bands { has_label_inside(band) }
   }
 
+  // A band that's drawn with no thickness anywhere has no label and no fit.
+  claim if succeeds {
+    every band in result.bands { is_bare_if_unseen(band) }
+  }
+
   // A band has its own series' name and label sizes, or else the shared ones. Its label's box is
   // the size that it says it used, times the zoom that it reports, which is within the limits.
   claim if succeeds {
@@ -303,6 +308,7 @@ fn band_for(members: [Int], outline: Outline, series: [Series], options: Options
   proved require 0.0 < options.min_zoom <= 1.0 <= options.max_zoom
   claim result.series == members and identical(result.outline, outline)
   claim if outline.is_well_formed() { has_label_inside(result) }
+  claim is_bare_if_unseen(result)
   claim is_named_for(result, series, options)
   claim falls_back_in_turn(result, series, options)
 

@@ -1022,6 +1022,33 @@ test "a label keeps its size, and may be exactly as high as a round scale makes 
     == rect(40.0, scale, 130.0, 50.0 - scale / 2.0)
 }
 
+test "a dot of a label, in any form, goes in just the bands that are drawn with some thickness" (
+  rows: Gappy,
+  max_bands: Limit?,
+) {
+  dot = sized(0.0, 0.0)
+  form = each(
+    block(dot),
+    Series { ..block(none), more_shapes: [dot] },
+    Series { ..block(none), short_forms: [dot] },
+  )
+  series =
+    rows.map(row => Series { ..form, values: (row else [0; 3]).map(n => max(F64(n), 1e-12)) })
+  options = Options {
+    ..zooms,
+    max_bands,
+    shared_label: form.label,
+    shared_more_shapes: form.more_shapes,
+    shared_short_forms: form.short_forms,
+    scale: each(none, 1e-15, 1e-300),  // At these, some bands or all are too thin for floats.
+  }
+
+  for band in lay_out(series, canvas, options).bands {
+    is_there = band.outline.top != band.outline.bottom
+    expect (band.label is not none) == is_there and (band.fit is not none) == is_there
+  }
+}
+
 const crossing: List<Series> = [one("A", [3.0, 1.0]), one("B", [1.0, 3.0])]
 
 test "a stream that drifts is centered by its highest and lowest points" {
