@@ -12,7 +12,7 @@
    counted twice.
 4. Reordering never makes my graph wobble more.
 5. A label never leaves its band, at any zoom and in any form, and a band that has room for any of
-   its sizes at the least zoom gets a label.
+   its sizes at the least zoom gets a label. One that's drawn with no thickness anywhere has no room.
 6. Nothing is drawn outside my canvas.
 7. Data that can't be drawn is refused with a reason, and never drawn wrongly.
 8. A band of nothing but blank series is empty. It comes after all the others, and never changes
@@ -51,9 +51,9 @@
   it would have to touch a sloping edge.
 - A shape that has room at exactly nine tenths of the best one's zoom is good enough, even if the
   search for its own zoom fell short of that.
-- A box with no height, or one so flat that rounding loses its height, can have room even in an
-  empty band. So with a `min_zoom` of about 1e-15 or less, an empty band may get a label too small
-  to see. Rounding can decide whether such a box has room, so its zoom may not be the greatest.
+- A box with no height, or one so flat that rounding loses its height, can have room where its band
+  has no thickness, if the band has some elsewhere. Rounding can decide whether such a box has room,
+  so its zoom may not be the greatest.
 - If every value is zero, the bands are lines across the middle of the canvas, and the scale is the
   one given, or else 1.
 - With no scale given, values so far from the canvas's size that no float can hold the scale are

@@ -47,7 +47,7 @@ demo/main.stet draws thirty series as an SVG picture:
   others are rounded.
 - **Draw the edges as straight lines** between samples. A smoothed curve could cut into a label.
 - **A label** goes where its band has most height to spare, and may touch the edges, so include any
-  margin in its size.
+  margin in its size. A band that's drawn with no thickness anywhere has no room for any label.
 - **`band.anchor()`** is a point for a line or a tooltip, with or without a label. It's halfway
   between the edges at the sample where the band is drawn thickest. Of samples within a millionth of
   that thickness, it takes the one nearest the middle of the canvas, and then the left one. It's
@@ -186,6 +186,7 @@ Of every layout:
   tested.
 - A band has both a label and a `fit`, or neither. The label's box is exactly the size that the fit
   names times its zoom, and that zoom is within your limits. A short form never grows past 1.
+- A band that's drawn with no thickness anywhere has neither.
 - A band gets a label if room is found for any of its sizes at `min_zoom`, and uses a short form
   only if none is found for a shape. Finding the room is only tested.
 

@@ -19,6 +19,10 @@ pub fn place(outline: Outline, size: Extent) -> Rect? {
     outline.contains(box) and identical((box.width, box.height), (size.width, size.height))
   }
 
+  claim if outline.top == outline.bottom { result is none }
+
+  // A band that isn't there has no room, even for a box with no height.
+  if outline.top == outline.bottom { return none }
   gap = try best_gap(outline, size)
   box = Rect { x: gap.left, y: gap.top_for(size.height), width: size.width, height: size.height }
   if not outline.contains(box) { panic("a box that's within a gap is within the band") }

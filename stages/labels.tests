@@ -56,7 +56,7 @@ test "a label is placed if its band contains it along a level step" (
   (y, height) = levels[step]
   box = Rect { x: outline.xs[step], y, width: F64(across) / 10.0, height }
   expect outline.contains(box)
-  expect corner(outline, box.width, box.height) is not none
+  expect (corner(outline, box.width, box.height) is not none) == levels.any(level => level.1 > 0.0)
 }
 
 // The most room at any of the places that are a quarter apart, by looking at each such point under

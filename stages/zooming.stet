@@ -52,9 +52,10 @@ pub fn at_zoom(outline: Outline, size: Extent, zoom: F64) -> Zoomed? {
   Zoomed { box, zoom }
 }
 
-// The box is inside the band, and is the size times the zoom.
+// The box is inside a band that has some thickness, and is the size times the zoom.
 pub spec fn Zoomed.is_of(self, size: Extent, outline: Outline) -> Bool {
   identical((@box.width, @box.height), (size.width * @zoom, size.height * @zoom))
+    and outline.top != outline.bottom
     and if outline.is_well_formed() { outline.encloses(@box) } else { true }
 }
 
