@@ -1,9 +1,7 @@
 # Notes
 
 ## Open questions about the spec
-- What should happen if the stream is too tall for the canvas at the scale that I give? It can't
-  keep both that scale and rule 6, so it's refused, as `scale_too_large`. The stream's height counts
-  its drift, so this can happen even if every sample's total would fit.
+None.
 
 ## Rules that must always hold
 1. A band is as thick as its value at every sample, on one scale that all the bands share.
@@ -33,6 +31,8 @@
 - Of series with equal peaks, the later ones are folded first.
 - A peak that's exactly at `thin_share`, such as 0.6 beside 30, isn't thin. To allow for rounding,
   nor is one that falls short of it by about one part in 1e15 or less.
+- One spike can fold all the other series, unless I lower `thin_share`. By default, that takes a
+  peak over 50 times theirs.
 - A blank series can be folded like any other, and an empty band counts toward `max_bands`.
 - A shared band that holds anything is ordered like any other, so it may lie in the middle.
 - A blank series' values still count toward the stream's greatest total. If they carry it up to a
@@ -41,6 +41,8 @@
 - A band is calm if the sum of its squared changes is small, whatever its thickness.
 - The result wobbles no more than the order given, and no more than the order with the calm bands in
   the middle. Less wobble wins over calm, so a calm band can end up on the outside.
+- Only neighbors are swapped, so the order may not be the best one. Listing my series differently,
+  or changing their unit, can give another order.
 - Any gain in wobble counts, even one that's only rounding. So series that are fixed decimal shares
   of one total come out in an arbitrary order.
 - The baseline takes the least wobble at each step, and is never pulled back toward the middle.
@@ -60,7 +62,10 @@
   refused. A canvas whose width or height is under about 2e-308 always is.
 - A scale that I give has to be finite and above 0. It's reported exactly, and the stream is
   centered. Giving back a reported scale draws the same outlines.
+- A stream that's too tall at my scale is refused. Its height counts its drift, so that can happen
+  even if every sample's total would fit.
 - Rounding can make a stream that should just fit a little too tall, such as 0.7 at a scale of 100
   on a canvas 70 high. So a given scale may be too large by a billionth for each sample and each
   series that isn't all zeros, up to a millionth in all. The stream then exactly fills the canvas.
+  With thousands of series, rounding can come to more than that, and get an exact fit refused.
 - A new field or a new reason for refusal may need an edit in a caller that lists them all.
