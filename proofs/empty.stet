@@ -26,35 +26,6 @@ proof fn empty_is_flat(
   }
 
   claim are_flat_if_blank(layers, series, exponent)
-
-  prove every layer in layers {
-    layer.is_flat() == every at in layer.series { singles[at].is_flat() }
-  } by {
-    sum_is_flat(layer, singles, samples)
-  }
-}
-
-proof fn sum_is_flat(layer: Layer, singles: [Layer], samples: Int) {
-  require layer.thickness.size == samples
-    and every single in singles { single.thickness.size == samples }
-  require layer.has_series_below(singles.size) and folding.is_sum_of_series(layer, singles, samples)
-  claim if layer.is_flat() {
-    every at in layer.series { singles[at].is_flat() }
-  }
-
-  claim if every at in layer.series { singles[at].is_flat() } { layer.is_flat() }
-
-  prove every at in layer.series {
-    every sample in 0..samples { singles[at].thickness[sample] <= layer.thickness[sample] }
-  } by {
-    prove folding.thickness_of(singles, at, sample) <= layer.at(sample)
-  }
-
-  if every at in layer.series { singles[at].is_flat() } {
-    prove every sample in 0..samples { layer.at(sample) == 0 } by {
-      prove every at in layer.series { folding.thickness_of(singles, at, sample) == 0 }
-    }
-  }
 }
 
 proof fn empty_bands_are_last(

@@ -39,7 +39,6 @@ proof fn empty_add_nothing(layers: [Layer], step: Int) {
   if layers.last() is some(last) {
     spec before = layers[..layers.size - 1]
     empty_add_nothing(before, step)
-    wobble.add_layer(before, last, step)
     wobble.add_layer(before.filter(layer => not layer.is_flat()), last, step)
   }
 }
@@ -75,7 +74,6 @@ proof fn flat_swap_is_idle(layers: [Layer], k: Int, steps: Int) {
   claim wobble_of(layers.swapped(k, k + 1), steps) == wobble_of(layers, steps)
 
   prove every step in 0..steps { move_alike(layers.swapped(k, k + 1), layers, step) } by {
-    prove layers[k + 1].at(step) == 0 and layers[k + 1].at(step + 1) == 0
     swap_effect(layers, k, step)
   }
 
