@@ -10,7 +10,8 @@ None.
    counted twice.
 4. Reordering never makes my graph wobble more.
 5. A label never leaves its band, at any zoom and in any form, and a band that has room for any of
-   its sizes at the least zoom gets a label. One that's drawn with no thickness anywhere has no room.
+   its sizes at the least zoom gets a label. One that's drawn with no thickness anywhere has no
+   room.
 6. Nothing is drawn outside my canvas.
 7. Data that can't be drawn is refused with a reason, and never drawn wrongly.
 8. A band of nothing but blank series is empty. It comes after all the others, and never changes

@@ -29,6 +29,9 @@ fn main() {
 }
 ```
 
+Your first `stet prove` or `stet release` proves many of the package's claims again, which takes
+about a minute.
+
 demo/main.stet draws thirty series as an SVG picture:
 
     stet build demo/main.stet -o tmp/demo && tmp/demo > tmp/demo.svg
@@ -39,12 +42,12 @@ demo/main.stet draws thirty series as an SVG picture:
   is `layout.scale` times its value thick, and `band.series` says which series it shows.
 - **A series is blank** if each of its values is zero or too small to draw, which is under about a
   billionth of the stream. Exactly, the limit is the next power of two above the greatest total at
-  any sample, divided by 2^31. That's between 4.6e-10 and 9.4e-10 of that total, whatever the canvas,
-  the scale and the labels.
-- **A band is empty** if all its series are blank. Empty bands come last, as lines along the stream's
-  bottom edge, in the order given and with a shared one last. The other bands, the scale and both
-  wobbles are what they'd be without them. That's exact for zeros, while tiny values can tip how the
-  others are rounded.
+  any sample, divided by 2^31. That's between 4.6e-10 and 9.4e-10 of that total, whatever the
+  canvas, the scale and the labels.
+- **A band is empty** if all its series are blank. Empty bands come last, as lines along the
+  stream's bottom edge, in the order given and with a shared one last. The other bands, the scale
+  and both wobbles are what they'd be without them. That's exact for zeros, while tiny values can
+  tip how the others are rounded.
 - **Draw the edges as straight lines** between samples. A smoothed curve could cut into a label.
 - **A label** goes where its band has most height to spare, and may touch the edges, so include any
   margin in its size. A band that's drawn with no thickness anywhere has no room for any label.
