@@ -1,10 +1,10 @@
 import random
 
-const canvas = Extent { width: 300.0, height: 100.0 }
+const canvas = sized(300.0, 100.0)
 
-const small = Extent { width: 40.0, height: 8.0 }
+const small = sized(40.0, 8.0)
 
-fn one(name: Str, values: [F64]) -> Series { Series { name, values, label: small } }
+fn named(name: Str, values: [F64]) -> Series { Series { name, values, label: small } }
 
 // Checks the rules that a layout which fills its canvas has to keep, from the outside.
 fn expect_rules(series: [Series], size: Extent, layout: Layout) {
@@ -101,7 +101,11 @@ fn wobble_on_canvas(layout: Layout, size: Extent) -> F64 {
 }
 
 test "a restless series is moved out from between steady ones" {
-  series = [one("a", [4.0, 4.0, 4.0]), one("restless", [0.0, 2.0, 0.0]), one("b", [4.0, 4.0, 4.0])]
+  series = [
+    named("a", [4.0, 4.0, 4.0]),
+    named("restless", [0.0, 2.0, 0.0]),
+    named("b", [4.0, 4.0, 4.0]),
+  ]
   layout = lay_out(series, canvas)
   expect_rules(series, canvas, layout)
   expect layout.bands[1].name != "restless"
@@ -113,14 +117,14 @@ test "a restless series is moved out from between steady ones" {
 
 test "calm bands stay in the middle when no order wobbles less" {
   // Series that rise and fall in proportion wobble the same in any order.
-  series = [1.0, 2.0, 3.0, 4.0, 5.0].map(size => one("tide", [size, 3.0 * size, size]))
+  series = [1.0, 2.0, 3.0, 4.0, 5.0].map(size => named("tide", [size, 3.0 * size, size]))
   layout = lay_out(series, canvas)
   expect layout.wobble == layout.wobble_as_given
   expect layout.bands.flat_map(band => band.series) == [3, 1, 0, 2, 4]
 }
 
 test "a lone series swells evenly about the middle of the canvas" {
-  layout = lay_out([one("rain", [2.0, 4.0, 0.0])], canvas)
+  layout = lay_out([named("rain", [2.0, 4.0, 0.0])], canvas)
   expect layout.scale == 25.0
   expect layout.bands[0].name == "rain"
   expect layout.bands[0].outline.polygon().map(corner => (corner.x, corner.y))
@@ -128,7 +132,7 @@ test "a lone series swells evenly about the middle of the canvas" {
 }
 
 test "series that are all zero make a line across the middle" {
-  series = [one("a", [0.0, 0.0]), one("b", [-0.0, 0.0])]
+  series = [named("a", [0.0, 0.0]), named("b", [-0.0, 0.0])]
   layout = lay_out(series, canvas)
   expect_rules(series, canvas, layout)
   expect layout.bands.all(band => band.outline.top == [50.0, 50.0])
@@ -136,14 +140,14 @@ test "series that are all zero make a line across the middle" {
 }
 
 test "ordinary series keep the rules, and fill the canvas" (first: [u8; 5], rest: List<[u8; 5]>) {
-  var series = [one("first", first.map(n => F64(n) / 10.0 + 0.1))].list()
-  for row in rest { series.push(one("another", row.map(n => F64(n) / 10.0))) }
+  var series = [named("first", first.map(n => F64(n) / 10.0 + 0.1))].list()
+  for row in rest { series.push(named("another", row.map(n => F64(n) / 10.0))) }
 
   expect_rules(series, canvas, lay_out(series, canvas))
 }
 
 test "any floats at all are refused, or else keep the rules" (rows: List<[F64; 3]>, size: Extent) {
-  series = rows.map(row => one("any", row.map(value => value.abs())))
+  series = rows.map(row => named("any", row.map(value => value.abs())))
   layout = lay_out(series, size) catch _ { return }
   expect_rules(series, size, layout)
 }
@@ -157,10 +161,10 @@ test "dozens of long series keep the rules" {
       values.push(level * 0.92.powi(rank))
     }
 
-    series.push(one("walk", values))
+    series.push(named("walk", values))
   }
 
-  size = Extent { width: 1600.0, height: 900.0 }
+  size = sized(1600.0, 900.0)
   layout = lay_out(series, size)
   expect_rules(series, size, layout)
   expect layout.bands.count(band => band.is_shared()) == 1
@@ -180,16 +184,16 @@ test "dozens of long series keep the rules" {
 // These give the largest sums inside, since the total is a hair under a power of two.
 test "series may swing between nothing and the whole stream in one step" {
   share = each(1.0, 1.0 / 3.0) * (1.0 - 1e-12)
-  series = List.filled_by(3, _ => one("swing", [each(0.0, share), each(0.0, share)]))
+  series = List.filled_by(3, _ => named("swing", [each(0.0, share), each(0.0, share)]))
   expect_rules(series, canvas, lay_out(series, canvas, Options { thin_share: 0.0 }))
 }
 
 // There are more series than the proofs cover, and each is rounded up by almost half a unit, which
 // carries the total past 2^30 units.
 test "a crowd of specks may be rounded up beside a swinging stream" {
-  speck = one("speck", [0.5001, 0.5001, 0.0])
+  speck = named("speck", [0.5001, 0.5001, 0.0])
   nearly_all = F64((1 << 30) - 10_003)
-  series = [one("a", [nearly_all, 0.0, nearly_all]), one("b", [0.0, nearly_all, 0.0])].list()
+  series = [named("a", [nearly_all, 0.0, nearly_all]), named("b", [0.0, nearly_all, 0.0])].list()
     + List.filled(20_000, speck)
   layout = lay_out(series, canvas)
   expect_rules(series, canvas, layout)
@@ -198,24 +202,24 @@ test "a crowd of specks may be rounded up beside a swinging stream" {
 
 test "huge and tiny values are drawn" {
   value = each(F64.max_value(), 1e-300)
-  series = [one("a", [value, value / 3.0]), one("b", [value, 0.0])]
+  series = [named("a", [value, value / 3.0]), named("b", [value, 0.0])]
   expect_rules(series, canvas, lay_out(series, canvas))
 }
 
 test "series that can't be drawn are refused with a reason" {
-  good = one("good", [1.0, 2.0])
+  good = named("good", [1.0, 2.0])
   expect lay_out([], canvas) fails :no_series
-  expect lay_out([one("short", [1.0])], canvas) fails :too_few_samples
-  expect lay_out([good, one("long", [1.0, 2.0, 3.0])], canvas) fails :different_length(1)
-  expect lay_out([one("long", [1.0, 2.0, 3.0]), good], canvas) fails :different_length(1)
-  expect lay_out([one("dust", [1e-320, 0.0])], canvas) fails :out_of_scale
+  expect lay_out([named("short", [1.0])], canvas) fails :too_few_samples
+  expect lay_out([good, named("long", [1.0, 2.0, 3.0])], canvas) fails :different_length(1)
+  expect lay_out([named("long", [1.0, 2.0, 3.0]), good], canvas) fails :different_length(1)
+  expect lay_out([named("dust", [1e-320, 0.0])], canvas) fails :out_of_scale
 
   bad = each(-1.0, F64.nan(), F64.infinity())
-  expect lay_out([good, good, one("bad", [0.0, bad])], canvas) fails :bad_value(2, 1)
+  expect lay_out([good, good, named("bad", [0.0, bad])], canvas) fails :bad_value(2, 1)
 }
 
 test "thin series share a band that's as thick as they are together" {
-  series = [one("gnat", [1.0, 0.0]), one("whale", [97.0, 97.0]), one("flea", [1.0, 1.0])]
+  series = [named("gnat", [1.0, 0.0]), named("whale", [97.0, 97.0]), named("flea", [1.0, 1.0])]
   layout = lay_out(series, canvas, Options { shared_name: "Bugs" })
   expect_rules(series, canvas, layout)
   expect layout.bands.map(band => (band.name, band.series, band.is_shared())).sorted()
@@ -235,13 +239,13 @@ fn folded(series: [Series], options: Options = Options {}) -> List<Int> {
 test "a series is thin by its peak, wherever that is, and not by its sum" {
   var spike = List.filled(5, 0.0)
   spike[each(0..5)] = 3.0
-  trickle = one("trickle", List.filled(5, 1.0))
-  series = [one("spike", spike), trickle, trickle, one("river", List.filled(5, 100.0))]
+  trickle = named("trickle", List.filled(5, 1.0))
+  series = [named("spike", spike), trickle, trickle, named("river", List.filled(5, 100.0))]
   expect folded(series) == [1, 2]
   expect folded(series, Options { thin_share: 0.0, max_bands: 3 }) == [1, 2]
 }
 
-fn steady(values: [F64]) -> List<Series> { values.map(value => one("steady", [value, value])) }
+fn steady(values: [F64]) -> List<Series> { values.map(value => named("steady", [value, value])) }
 
 test "by default, a series is folded if it's under 2% of the highest" {
   expect folded(steady([10_000.0, 200.0, 199.0, 0.0, 1.0])) == [2, 3, 4]
@@ -262,11 +266,11 @@ test "the thinnest are folded, however small they all are beside the highest" {
 }
 
 test "by default, there's no limit on bands" {
-  expect folded(List.filled(1000, one("same", [1.0, 1.0]))) == []
+  expect folded(List.filled(1000, named("same", [1.0, 1.0]))) == []
 }
 
 test "a band isn't the shared one just because it has that name" {
-  expect folded([one("Other", [1.0, 1.0])]) == []
+  expect folded([named("Other", [1.0, 1.0])]) == []
 }
 
 // Folds one series at a time, as README.md describes it.
@@ -307,22 +311,22 @@ test "the series that fold are those that a plain version folds" (
   eighths: Level,
   max_bands: Limit?,
 ) {
-  series = rows.map(row => one("any", row.map(level => F64(level))))
+  series = rows.map(row => named("any", row.map(level => F64(level))))
   peaks = rows.map(row => F64(max(row[0], max(row[1], row[2]))))
   options = Options { thin_share: F64(eighths) / 8.0, max_bands }
   expect folded(series, options) == folded_plainly(peaks, options)
   expect_rules(series, canvas, lay_out(series, canvas, options))
 }
 
-const abc: List<Series> = [one("A", [5.0, 1.0]), one("B", [6.0, 1.0]), one("C", [1.0, 5.0])]
+const abc: List<Series> = [named("A", [5.0, 1.0]), named("B", [6.0, 1.0]), named("C", [1.0, 5.0])]
 
-fn zeros(name: Str) -> Series { one(name, [0.0, 0.0]) }
+fn zeros(name: Str) -> Series { named(name, [0.0, 0.0]) }
 
 // The bands' names from the top, and the wobble.
 fn summary(series: [Series], options: Options = Options {}) -> Text {
   layout = lay_out(series, canvas, options)
   expect_rules(series, canvas, layout)
-  "{layout.bands.map(band => band.name).join(" ")}: {layout.wobble.to_fixed(4)}"
+  "{names(layout)}: {layout.wobble.to_fixed(4)}"
 }
 
 fn drawing(bands: [Band]) -> List<(Text, Outline, Rect?)> {
@@ -360,23 +364,23 @@ test "a shared band of nothing but zeros is empty" {
   expect folded(series) == [3, 4]
 }
 
-test "a shared band that holds anything is ordered like any other" {
-  series = abc + [zeros("D"), one("E", [0.1, 0.1])]
+test "a shared band that isn't empty is ordered like any other" {
+  series = abc + [zeros("D"), named("E", [0.1, 0.1])]
   expect summary(series, Options { max_bands: 4 }) == "B C Other A: 0.0250"
   expect folded(series, Options { max_bands: 4 }) == [3, 4]
 }
 
 test "a band that's zero at only some samples isn't empty" {
-  series = [one("A", [5.0, 0.0]), one("B", [6.0, 0.0]), one("C", [0.0, 5.0]), zeros("D")]
+  series = [named("A", [5.0, 0.0]), named("B", [6.0, 0.0]), named("C", [0.0, 5.0]), zeros("D")]
   expect summary(series) == "A C B D: 0.0220"
 }
 
 test "an empty band doesn't spoil the order over three samples" {
   series = [
-    one("A", [1.0, 5.0, 5.0]),
-    one("B", [5.0, 1.0, 1.0]),
-    one("C", [6.0, 2.0, 1.0]),
-    one("D", [0.0, 0.0, 0.0]),
+    named("A", [1.0, 5.0, 5.0]),
+    named("B", [5.0, 1.0, 1.0]),
+    named("C", [6.0, 2.0, 1.0]),
+    named("D", [0.0, 0.0, 0.0]),
   ]
 
   expect summary(series) == "B A C D: 0.0109"
@@ -393,13 +397,13 @@ test "if every band is empty, they keep the order given" {
   }
 }
 
-test "a band that's too thin to draw is empty" {
-  series = [zeros("zeros"), one("speck", [0.0, 1e-15]), one("river", [1.0, 1.0])]
+test "a series that's too small to draw has an empty band" {
+  series = [zeros("zeros"), named("speck", [0.0, 1e-15]), named("river", [1.0, 1.0])]
   expect summary(series, Options { thin_share: 0.0 }) == "river zeros speck: 0.0000"
 }
 
 test "a series that's zero but for rounding lies along the bottom too" {
-  series = abc + [one("D", each([0.0, 5.6e-17], [1e-12, 1e-12]))]
+  series = abc + [named("D", each([0.0, 5.6e-17], [1e-12, 1e-12]))]
   expect summary(series) == "A C B D: 0.0201"
 
   layout = lay_out(series, canvas)
@@ -410,11 +414,11 @@ test "a series that's zero but for rounding lies along the bottom too" {
 }
 
 test "a series that's a ten-millionth of the stream isn't blank" {
-  expect names(lay_out(abc + [one("D", [1e-6, 1e-6])], canvas)) == "B C D A"
+  expect names(lay_out(abc + [named("D", [1e-6, 1e-6])], canvas)) == "B C D A"
 }
 
 test "blank series and series of zeros are folded and ordered alike" {
-  (d, e) = (one("D", [1e-12, 1e-12]), zeros("E"))
+  (d, e) = (named("D", [1e-12, 1e-12]), zeros("E"))
   expect summary(abc + [d, e]) == "A C B Other: 0.0201"
   expect folded(abc + [d, e]) == [3, 4]
 
@@ -423,13 +427,13 @@ test "blank series and series of zeros are folded and ordered alike" {
   expect summary([e].list() + abc + [d], unfolded) == "A C B E D: 0.0201"
 }
 
-const thick_and_thin: List<Series> = [one("A", [100.0, 100.0]), one("B", [1.0, 1.0])]
+const thick_and_thin: List<Series> = [named("A", [100.0, 100.0]), named("B", [1.0, 1.0])]
 
 test "a blank series doesn't cost the one other thin series its band" {
-  series = thick_and_thin + [one("C", [0.0, each(0.0, 5.6e-17)])]
+  series = thick_and_thin + [named("C", [0.0, each(0.0, 5.6e-17)])]
   expect summary(series) == "B A C: 0.0000"
   expect lay_out(series, canvas).scale.is_near(100.0 / 101.0, 1e-12)
-  expect summary(abc + [zeros("D"), one("E", [0.1, 0.1])]) == "B C E A D: 0.0250"
+  expect summary(abc + [zeros("D"), named("E", [0.1, 0.1])]) == "B C E A D: 0.0250"
 }
 
 test "blank series are folded without the one other thin series" {
@@ -445,8 +449,8 @@ test "a thin series is folded with blank ones if the limit forces it, or another
   expect summary(series, Options { max_bands: 2 }) == "Other A: 0.0000"
   expect folded(series, Options { max_bands: 2 }) == [1, 2]
 
-  expect summary(series + [one("D", [1.0, 1.0])]) == "Other A: 0.0000"
-  expect folded(series + [one("D", [1.0, 1.0])]) == [1, 2, 3]
+  expect summary(series + [named("D", [1.0, 1.0])]) == "Other A: 0.0000"
+  expect folded(series + [named("D", [1.0, 1.0])]) == [1, 2, 3]
 }
 
 // Each none is a series of zeros.
@@ -459,14 +463,14 @@ test "empty bands come last, and the others are drawn just as they are without t
 ) {
   (unit, zero) = each((1.0, 0.0), (0.1, -0.0), (1e-200, 0.0))
   series = List.filled_by(rows.size, at => {
-    one("series {at}", (rows[at] else [0; 3]).map(n => if n == 0 { zero } else { F64(n) * unit }))
+    named("series {at}", (rows[at] else [0; 3]).map(n => if n == 0 { zero } else { F64(n) * unit }))
   })
 
   options = Options { thin_share: F64(eighths) / 8.0, max_bands, shared_label: small }
   expect_empty_last(series, options, 0.0)
 }
 
-test "so do bands of blank series, whatever their tiny values are" (
+test "empty bands come last, whatever tiny values their blank series have" (
   rows: Gappy,
   specks: [[Level; 3]; 9],
   eighths: Level,
@@ -476,11 +480,11 @@ test "so do bands of blank series, whatever their tiny values are" (
   (unit, speck) = each((1.0, 5e-11), (1.0, F64.from_bits(1)), ((1.0).ldexp(60), 1.0))
   series = List.filled_by(rows.size, at => {
     (levels, size) = if rows[at] is some(row) { (row, unit) } else { (specks[at], speck) }
-    one("series {at}", levels.map(n => F64(n) * size))
+    named("series {at}", levels.map(n => F64(n) * size))
   })
 
   options = Options { thin_share: F64(eighths) / 8.0, max_bands, shared_label: small }
-  expect_empty_last(series + [one("river", [unit, 0.0, unit])], options, 8.0 * speck)
+  expect_empty_last(series + [named("river", [unit, 0.0, unit])], options, 8.0 * speck)
 }
 
 test "blank series are folded just as zeros are in the plain version" (
@@ -522,8 +526,8 @@ test "the limit for blank is a share of the greatest total, at any scale and on 
   value = decimal(Int(peak) + 1, power)
   total = value * F64(copies)
   (share, last) = each((4.6e-10, "speck"), (9.4e-10, "zeros"))
-  series = [zeros("zeros"), one("speck", [0.0, share * total])].list()
-    + List.filled(copies, one("river", [value, 0.0]))
+  series = [zeros("zeros"), named("speck", [0.0, share * total])].list()
+    + List.filled(copies, named("river", [value, 0.0]))
 
   (height, scale) = each((100.0, none), (1e-30, none), (1e30, some(1e-30 / total)))
   bands = lay_out(series, sized(300.0, height), Options { thin_share: 0.0, scale }).bands
@@ -551,14 +555,14 @@ test "a series is thin just if it's under the share in the caller's own decimals
 
 test "each band gets its own label, if it has a size and there's room" {
   series = [
-    one("thick", [40.0, 40.0]),
-    one("narrow", [7.0, 7.0]),
+    named("thick", [40.0, 40.0]),
+    named("narrow", [7.0, 7.0]),
     Series { name: "unlabeled", values: [43.0, 43.0] },
-    one("gnat", [5.0, 5.0]),
-    one("flea", [5.0, 5.0]),
+    named("gnat", [5.0, 5.0]),
+    named("flea", [5.0, 5.0]),
   ]
 
-  options = Options { max_bands: 4, shared_label: Extent { width: 20.0, height: 9.0 } }
+  options = Options { max_bands: 4, shared_label: sized(20.0, 9.0) }
   layout = lay_out(series, canvas, options)
   expect_rules(series, canvas, layout)
   labeled = layout.bands.filter_map(band => band.label.map(box => (band.name, box.x, box.height)))
@@ -569,8 +573,7 @@ test "a label has its own series' size, and is left out if that's too large" (
   sizes: [(u8, u8); 4],
 ) {
   // The bands are 10, 20, 30 and 40 high. No label is exactly as high as one of them.
-  wanted =
-    sizes.map(((across, down)) => Extent { width: 2.0 * F64(across), height: F64(down) + 0.5 })
+  wanted = sizes.map(((across, down)) => sized(2.0 * F64(across), F64(down) + 0.5))
   series = List.filled_by(4, at => {
     Series { name: "series {at}", values: List.filled(3, F64(at + 1)), label: wanted[at] }
   })
@@ -578,38 +581,33 @@ test "a label has its own series' size, and is left out if that's too large" (
   for band in lay_out(series, canvas).bands {
     at = band.series[0]
     has_room = wanted[at].width <= 300.0 and wanted[at].height < 10.0 * F64(at + 1)
-    size = band.label.map(box => Extent { width: box.width, height: box.height })
+    size = band.label.map(box => sized(box.width, box.height))
     expect band.name == "series {at}"
     expect size == if has_room { wanted[at] } else { none }
   }
 }
 
 test "a label may be exactly as high as a level stretch of its band" {
-  label = Extent { width: 16.4, height: 100.0 }
+  label = sized(16.4, 100.0)
   ledge = Series { name: "ledge", values: [1.0, 1.0, 1.0, 0.0, 0.0, 0.0, 0.0, 0.0], label }
   expect lay_out([ledge], canvas).bands[0].label is not none
 }
 
 test "stripes that are exactly as high as their labels all get them" {
-  stripe = Series {
-    name: "stripe",
-    values: [1.0, 1.0],
-    label: Extent { width: 40.0, height: 14.0 },
-  }
-
-  layout = lay_out(List.filled(11, stripe), Extent { width: 300.0, height: 154.0 })
+  stripe = Series { name: "stripe", values: [1.0, 1.0], label: sized(40.0, 14.0) }
+  layout = lay_out(List.filled(11, stripe), sized(300.0, 154.0))
   expect layout.bands.count(band => band.label is not none) == 11
 }
 
 test "a steady band's label is in the middle, though the band has moved" {
   jump = Series { name: "jump", values: List.filled(2, 1.0) + List.filled(9, 4.0) }
-  label = Extent { width: 20.0, height: 1.0 }
+  label = sized(20.0, 1.0)
   layout = lay_out([Series { name: "steady", values: List.filled(11, 1.0), label }, jump], canvas)
   expect layout.bands.filter_map(band => band.label?.x) == [140.0]
 }
 
 test "if the data repeats, each label is in the cycle at the middle" (cycles: [[Level; 3]; 3]) {
-  label = Extent { width: 5.0, height: 1.0 }
+  label = sized(5.0, 1.0)
   series = cycles.map(cycle => {
     Series { name: "any", values: List.filled_by(7 * 3 + 1, at => F64(cycle[at % 3])), label }
   })
@@ -621,7 +619,7 @@ test "if the data repeats, each label is in the cycle at the middle" (cycles: [[
 }
 
 test "the shared band has no label unless it's given a size" {
-  series = [one("a", [1.0, 1.0]), one("b", [1.0, 1.0])]
+  series = [named("a", [1.0, 1.0]), named("b", [1.0, 1.0])]
   expect lay_out(series, canvas, Options { max_bands: 1 }).bands[0].label is none
 }
 
@@ -633,43 +631,42 @@ test "labels that span whole steps, or nearly, keep the rules" (
 ) {
   span = canvas.width * (F64(steps) / 7.0)
   width = each(span, span.nextafter(0.0), span.nextafter(F64.max_value()), span + 2e-14)
-  label = Extent { width, height: 5.0 * F64(down) }
+  label = sized(width, 5.0 * F64(down))
   series = rows.map(row => Series { name: "any", values: row.map(level => F64(level)), label })
   expect_rules(series, canvas, lay_out(series, canvas))
 }
 
 test "a label's size can't be negative, or not finite" {
   bad = each(-1.0, F64.nan(), F64.infinity())
-  size = each(Extent { width: bad, height: 1.0 }, Extent { width: 1.0, height: bad })
-  good = one("good", [1.0, 2.0])
+  size = each(sized(bad, 1.0), sized(1.0, bad))
+  good = named("good", [1.0, 2.0])
   expect lay_out([good, Series { ..good, label: size }], canvas) fails :bad_label(1)
   expect lay_out([good], canvas, Options { shared_label: size }) fails :bad_shared_label
 }
 
 test "a label may have no width or height" {
-  dot = Series { name: "dot", values: [1.0, 1.0], label: Extent { width: 0.0, height: 0.0 } }
-  expect lay_out([dot], canvas).bands[0].label
-    == Rect { x: 150.0, y: 50.0, width: 0.0, height: 0.0 }
+  dot = Series { name: "dot", values: [1.0, 1.0], label: sized(0.0, 0.0) }
+  expect lay_out([dot], canvas).bands[0].label == rect(150.0, 50.0, 0.0, 0.0)
 }
 
 test "options that are out of range are refused" {
-  series = [one("good", [1.0, 2.0])]
+  series = [named("good", [1.0, 2.0])]
   thin_share = each(-0.1, 1.1, F64.nan())
   expect lay_out(series, canvas, Options { thin_share }) fails :bad_thin_share
   expect lay_out(series, canvas, Options { max_bands: each(0, -1) }) fails :bad_max_bands
 }
 
 test "a canvas has to have an area" {
-  series = [one("good", [1.0, 2.0])]
+  series = [named("good", [1.0, 2.0])]
   bad = each(0.0, -1.0, F64.nan(), F64.infinity())
-  expect lay_out(series, Extent { width: bad, height: 1.0 }) fails :bad_canvas
-  expect lay_out(series, Extent { width: 1.0, height: bad }) fails :bad_canvas
+  expect lay_out(series, sized(bad, 1.0)) fails :bad_canvas
+  expect lay_out(series, sized(1.0, bad)) fails :bad_canvas
 }
 
 test "the largest and smallest canvases are drawn on" {
   length = each(F64.smallest_normal(), F64.max_value())
-  size = Extent { width: length, height: length }
-  label = Extent { width: length / 4.0, height: length / 4.0 }
+  size = sized(length, length)
+  label = sized(length / 4.0, length / 4.0)
   series = [Series { name: "wedge", values: [length, length / 2.0, 0.0], label }]
   layout = lay_out(series, size)
   expect_rules(series, size, layout)
@@ -677,7 +674,7 @@ test "the largest and smallest canvases are drawn on" {
 }
 
 test "a label goes where there's most room on the tallest canvas too" {
-  label = Extent { width: 100.0, height: 1.0 }
+  label = sized(100.0, 1.0)
   series = [
     Series { name: "spike", values: [0.0, 0.0, 6.0, 0.0], label },
     Series { name: "late", values: [0.0, 0.0, 0.0, 2.0] },
@@ -692,7 +689,7 @@ test "the canvas's height doesn't change where along its band a label goes" (
   // Heights that are a power of two apart are rounded alike.
   heights = [F64.max_value().ldexp(-1014), F64.max_value().ldexp(each(0, -500, -1500, -1900))]
   places = heights.map(height => {
-    label = Extent { width: 100.0, height: height / 8.0 }
+    label = sized(100.0, height / 8.0)
     series =
       rows.map(row => Series { name: "any", values: row.map(level => F64(2 * level)), label })
     lay_out(series, Extent { ..canvas, height }).bands.map(band => band.label?.x)
@@ -720,12 +717,12 @@ test "for an anchor, thickness within a millionth of the most counts as equal" {
 
 test "of two samples beside the middle, the anchor takes the left, however they're rounded" {
   half = each(1..=40)
-  band = lay_out([one("block", List.filled(2 * half, 1.0))], canvas).bands[0]
+  band = lay_out([named("block", List.filled(2 * half, 1.0))], canvas).bands[0]
   expect band.anchor()?.x == band.outline.xs[half - 1]
 }
 
-test "a band that's too thin to draw has no anchor" {
-  bands = lay_out([one("speck", [0.0, 1e-15]), one("river", [1.0, 1.0])], canvas).bands
+test "an empty band has no anchor" {
+  bands = lay_out([named("speck", [0.0, 1e-15]), named("river", [1.0, 1.0])], canvas).bands
   expect bands.filter(band => band.anchor() is none).map(band => band.name) == ["speck"]
 }
 
@@ -738,7 +735,7 @@ const zooms = Options { min_zoom: 0.5, max_zoom: 3.0 }
 
 fn sized(width: F64, height: F64) -> Extent { Extent { width, height } }
 
-fn rect(width: F64, height: F64, x: F64, y: F64) -> Rect { Rect { x, y, width, height } }
+fn rect(x: F64, y: F64, width: F64, height: F64) -> Rect { Rect { x, y, width, height } }
 
 // Alone, this fills the canvas.
 fn block(label: Extent?) -> Series { Series { name: "block", values: [1.0, 1.0], label } }
@@ -763,36 +760,36 @@ fn expect_about(band: Band, zoom: F64, wanted: Rect) {
 
 test "a label that has room at the greatest zoom gets exactly that" {
   band = alone(block(small))
-  expect band.fit?.zoom == 3.0 and band.label == rect(120.0, 24.0, 90.0, 38.0)
+  expect band.fit?.zoom == 3.0 and band.label == rect(90.0, 38.0, 120.0, 24.0)
   expect alone(block(small), Options { max_zoom: 1.1 }).fit?.zoom == 1.1
 }
 
 test "by default, a label isn't zoomed" {
   band = alone(block(small), Options {})
-  expect band.fit?.zoom == 1.0 and band.label == rect(40.0, 8.0, 130.0, 46.0)
+  expect band.fit?.zoom == 1.0 and band.label == rect(130.0, 46.0, 40.0, 8.0)
   expect alone(block(sized(40.0, 100.001)), Options {}).fit is none
 }
 
 test "a label grows until it meets its band's edges" {
   wide = each(Options { ..zooms, max_zoom: 20.0 }, Options { min_zoom: 1e-300, max_zoom: 1e308 })
-  expect_about(alone(block(small), wide), 7.5, rect(300.0, 60.0, 0.0, 20.0))
+  expect_about(alone(block(small), wide), 7.5, rect(0.0, 20.0, 300.0, 60.0))
 
   band = alone(diamond(sized(60.0, 20.0)))
-  expect_about(band, 2.5, rect(150.0, 50.0, 75.0, 25.0))
+  expect_about(band, 2.5, rect(75.0, 25.0, 150.0, 50.0))
   expect band.anchor() == Point { x: 150.0, y: 50.0 }
 }
 
 test "a label shrinks to fit, but not below the least zoom" {
   series = diamond(sized(300.0, 25.0))
   (shrunk, bare) = (alone(series), alone(series, Options { ..zooms, min_zoom: 0.9 }))
-  expect_about(shrunk, 0.8, rect(240.0, 20.0, 30.0, 40.0))
+  expect_about(shrunk, 0.8, rect(30.0, 40.0, 240.0, 20.0))
   expect bare.label is none and bare.fit is none
   expect each(shrunk, bare).anchor() == Point { x: 150.0, y: 50.0 }
 }
 
 test "a label with nothing to spare at the least zoom isn't left out" {
   band = alone(block(sized(40.0, 200.0)))
-  expect band.fit?.zoom == 0.5 and band.label == rect(20.0, 100.0, 140.0, 0.0)
+  expect band.fit?.zoom == 0.5 and band.label == rect(140.0, 0.0, 20.0, 100.0)
   expect alone(block(sized(500.0, 8.0)), Options { min_zoom: 0.6 }).fit?.zoom == 0.6
 }
 
@@ -824,7 +821,7 @@ test "an empty band gets no label, however small or flat" {
   (label, min_zoom, y) = each((small, 1e-300, 46.0), (sized(40.0, 0.0), 1.0, 50.0))
   bands =
     lay_out([block(label), Series { ..zeros("B"), label }], canvas, Options { min_zoom }).bands
-  expect bands[0].label == rect(40.0, label.height, 130.0, y) and bands[0].fit?.zoom == 1.0
+  expect bands[0].label == rect(130.0, y, 40.0, label.height) and bands[0].fit?.zoom == 1.0
   expect bands[1].label is none and bands[1].fit is none and bands[1].anchor() is none
 }
 
@@ -842,17 +839,17 @@ fn shaped(first: Extent, second: Extent) -> Series {
 test "a later shape is used if it can be much larger" {
   series = shaped(sized(120.0, 10.0), sized(60.0, 20.0))
   expect alone(series).fit?.form == :more_shape(0)
-  expect_about(alone(series), 2.5, rect(150.0, 50.0, 75.0, 25.0))
+  expect_about(alone(series), 2.5, rect(75.0, 25.0, 150.0, 50.0))
 
   capped = alone(series, Options { ..zooms, max_zoom: 1.5 })
   expect capped.fit == Fit { form: :label, zoom: 1.5 }
-  expect capped.label == rect(180.0, 15.0, 60.0, 42.5)
+  expect capped.label == rect(60.0, 42.5, 180.0, 15.0)
 }
 
 test "the first shape is used if it's nearly as large as the best" {
   band = alone(shaped(sized(120.0, 10.0), sized(81.0, 20.0)))
   expect band.fit?.form == :label
-  expect_about(band, 2.0, rect(240.0, 20.0, 30.0, 40.0))
+  expect_about(band, 2.0, rect(30.0, 40.0, 240.0, 20.0))
 }
 
 test "a shape is measured against the best one, and not against the next" {
@@ -870,7 +867,7 @@ test "a shape at exactly nine tenths of the best zoom is good enough" {
 test "a later shape is used without zooms, if the first has no room" {
   band = alone(shaped(sized(300.0, 25.0), sized(60.0, 20.0)), Options {})
   expect band.fit == Fit { form: :more_shape(0), zoom: 1.0 }
-  expect band.label == rect(60.0, 20.0, 120.0, 40.0)
+  expect band.label == rect(120.0, 40.0, 60.0, 20.0)
 }
 
 test "more shapes keep their numbers if there's no first one" {
@@ -883,20 +880,20 @@ test "if no shape has room, the first short form that has is used" {
   short_forms = [sized(300.0, 25.0), sized(30.0, 10.0)]
   band = alone(Series { ..diamond(sized(600.0, 20.0)), short_forms })
   expect band.fit?.form == :short_form(0)
-  expect_about(band, 0.8, rect(240.0, 20.0, 30.0, 40.0))
+  expect_about(band, 0.8, rect(30.0, 40.0, 240.0, 20.0))
 }
 
 test "a short form never grows" {
   label: Extent? = each(sized(600.0, 20.0), none)
   band = alone(Series { ..diamond(label), short_forms: [sized(30.0, 10.0)] })
   expect band.fit == Fit { form: :short_form(0), zoom: 1.0 }
-  expect band.label == rect(30.0, 10.0, 135.0, 45.0)
+  expect band.label == rect(135.0, 45.0, 30.0, 10.0)
 }
 
 test "a shape that has to shrink still wins over a short form" {
   band = alone(Series { ..diamond(sized(450.0, 10.0)), short_forms: [sized(30.0, 10.0)] })
   expect band.fit?.form == :label
-  expect_about(band, 0.625, rect(281.25, 6.25, 9.375, 46.875))
+  expect_about(band, 0.625, rect(9.375, 46.875, 281.25, 6.25))
 }
 
 // A thick series, and three that are folded. Each has a label that would fit the shared band.
@@ -918,8 +915,8 @@ test "the shared band takes its shapes and short forms from the options" {
   bands = lay_out(whale_and_minnows(), canvas, options).bands
   expect bands[0].outline.top == [0.0, 0.0] and bands[0].outline.bottom == [4.0, 4.0]
   expect bands[0].fit?.form == :short_form(0) and bands[0].anchor() == Point { x: 0.0, y: 2.0 }
-  expect_about(bands[0], 0.8, rect(8.0, 4.0, 146.0, 0.0))
-  expect bands[1].label == rect(120.0, 6.0, 90.0, 49.0)
+  expect_about(bands[0], 0.8, rect(146.0, 0.0, 8.0, 4.0))
+  expect bands[1].label == rect(90.0, 49.0, 120.0, 6.0)
 
   flatter = Options { ..options, shared_more_shapes: [sized(80.0, 5.0)] }
   expect lay_out(whale_and_minnows(), canvas, flatter).bands[0].fit?.form == :more_shape(0)
@@ -1013,13 +1010,13 @@ test "labels and anchors go by the bands as they're drawn at the given scale" {
 
   tall = diamond(sized(60.0, 45.0))
   expect scaled([tall], 50.0).bands[0].label is none
-  expect alone(tall, Options {}).label == rect(60.0, 45.0, 120.0, 27.5)
+  expect alone(tall, Options {}).label == rect(120.0, 27.5, 60.0, 45.0)
 }
 
 test "a label keeps its size, and may be exactly as high as a round scale makes its band" {
   scale = F64(each(1..=100))
   expect scaled([block(sized(40.0, scale))], scale).bands[0].label
-    == rect(40.0, scale, 130.0, 50.0 - scale / 2.0)
+    == rect(130.0, 50.0 - scale / 2.0, 40.0, scale)
 }
 
 test "a dot of a label, in any form, goes in just the bands that are drawn with some thickness" (
@@ -1049,7 +1046,7 @@ test "a dot of a label, in any form, goes in just the bands that are drawn with 
   }
 }
 
-const crossing: List<Series> = [one("A", [3.0, 1.0]), one("B", [1.0, 3.0])]
+const crossing: List<Series> = [named("A", [3.0, 1.0]), named("B", [1.0, 3.0])]
 
 test "a stream that drifts is centered by its highest and lowest points" {
   layout = scaled(crossing, 10.0)
@@ -1125,11 +1122,11 @@ test "steady series fit at the canvas's height over their total" (first: u16, te
 
 test "a lone series fits at the canvas's height over its peak" (cycle: [Percent; 3]) {
   values = List.filled_by(each(3, 300), at => F64(cycle[at % 3]) / 100.0)
-  expect_just_fits([one("lone", values)], values.max() else panic("it has values"))
+  expect_just_fits([named("lone", values)], values.max() else panic("it has values"))
 }
 
 test "no more is allowed for rounding than a millionth, or for series of zeros" {
-  long = [one("long", List.filled(5000, 1.0))]
+  long = [named("long", List.filled(5000, 1.0))]
   expect lay_out(long, canvas, Options { scale: 100.00009 }).scale == 100.00009
   expect lay_out(long, canvas, Options { scale: 100.00011 }) fails :scale_too_large
 
@@ -1155,7 +1152,7 @@ test "a smaller scale only shrinks the picture toward the middle, and a larger o
   max_bands: Limit?,
   percent: Percent,
 ) {
-  series = rows.map(row => one("any", row.map(level => F64(level) / 10.0)))
+  series = rows.map(row => named("any", row.map(level => F64(level) / 10.0)))
   options = Options { ..zooms, thin_share: F64(eighths) / 8.0, max_bands }
   full = lay_out(series, canvas, options)
   expect scaled(series, full.scale, options) == full
@@ -1181,17 +1178,17 @@ test "charts on one scale show equal values equally thick, whatever else they ho
   few: [[u8; 4]; 1],
   many: [[u16; 4]; 5],
 ) {
-  common = one("common", cents.map(n => F64(n) / 100.0))
+  common = named("common", cents.map(n => F64(n) / 100.0))
   options = Options { thin_share: 0.0 }
   charts = [
-    (few.map(row => one("few", row.map(n => F64(n) / 100.0))) + [common], sized(300.0, 100.0)),
-    (many.map(row => one("many", row.map(n => F64(n) / 100.0))) + [common], sized(40.0, 250.0)),
+    (few.map(row => named("few", row.map(n => F64(n) / 100.0))) + [common], sized(300.0, 100.0)),
+    (many.map(row => named("many", row.map(n => F64(n) / 100.0))) + [common], sized(40.0, 250.0)),
   ]
 
   scales = charts.map(((series, size)) => lay_out(series, size, options).scale)
   thickness = charts.map(((series, size)) => {
     bands = scaled(series, min(scales[0], scales[1]), options, size).bands
-    band = bands.first_where(one => one.name == "common") else panic("nothing is folded")
+    band = bands.first_where(other => other.name == "common") else panic("nothing is folded")
     List.filled_by(4, at => band.outline.bottom[at] - band.outline.top[at])
   })
 
@@ -1205,7 +1202,7 @@ test "any floats at any scale are drawn to it, unless it's larger than the one t
   size: Extent,
   scale: F64,
 ) {
-  series = rows.map(row => one("any", row.map(value => value.abs())))
+  series = rows.map(row => named("any", row.map(value => value.abs())))
   canvas_size = sized(size.width.abs(), size.height.abs())
   full = lay_out(series, canvas_size) catch _ { return }
   expect scaled(series, full.scale, size: canvas_size) == full
@@ -1220,7 +1217,7 @@ test "any floats at any scale are drawn to it, unless it's larger than the one t
 test "a given scale draws on the largest and smallest canvases" {
   length = each(F64.smallest_normal(), F64.max_value())
   size = sized(length, length)
-  series = [one("wedge", [length, length / 2.0, 0.0]), one("sliver", [0.0, length / 7.0, 0.0])]
+  series = [named("wedge", [length, length / 2.0, 0.0]), named("sliver", [0.0, length / 7.0, 0.0])]
   full = lay_out(series, size)
   expect scaled(series, full.scale, size: size) == full
   expect arrangement(scaled(series, full.scale / 3.0, size: size)) == arrangement(full)
@@ -1228,7 +1225,7 @@ test "a given scale draws on the largest and smallest canvases" {
 }
 
 test "a given scale draws values for which no float holds the scale that fills" {
-  dust = [one("dust", [1e-320, 0.0])]
+  dust = [named("dust", [1e-320, 0.0])]
   expect edges(scaled(dust, each(1.0, F64.max_value()))) == [[50.0, 50.0], [50.0, 50.0]]
 
   (giants, size) = (steady([F64.max_value(), F64.max_value()]), sized(300.0, 1.0))
