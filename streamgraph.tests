@@ -1,103 +1,8 @@
 import random
-
-const canvas = sized(300.0, 100.0)
-
-const small = sized(40.0, 8.0)
-
-fn named(name: Str, values: [F64]) -> Series { Series { name, values, label: small } }
-
-// Checks the rules that a layout which fills its canvas has to keep, from the outside.
-fn expect_rules(series: [Series], size: Extent, layout: Layout) {
-  expect_drawn(series, size, layout)
-  expect (layout.wobble - wobble_on_canvas(layout, size)).abs() <= 1e-8
-  if series.any(given => given.values.any(value => value > 0.0)) {
-    expect layout.bands[0].outline.top.has(0.0)
-    expect layout.bands[layout.bands.size - 1].outline.bottom.has(size.height)
-  }
-}
-
-// Those of them that hold at any scale.
-fn expect_drawn(series: [Series], size: Extent, layout: Layout) {
-  expect layout.bands.flat_map(band => band.series).sorted() == List.filled_by(series.size, k => k)
-  expect layout.wobble <= layout.wobble_as_given
-
-  for k, band in layout.bands {
-    Outline { xs, top, bottom } = band.outline
-    expect xs.size == series[0].values.size and top.size == xs.size and bottom.size == xs.size
-    expect xs[0] == 0.0 and xs[xs.size - 1] == size.width and xs.is_sorted()
-    if k > 0 { expect top == layout.bands[k - 1].outline.bottom }
-    if band.label is some(box) { expect_inside(box, band.outline) }
-    expect_anchored(band)
-
-    for sample in 0..xs.size {
-      expect 0.0 <= top[sample] <= bottom[sample] <= size.height
-      expect (xs[sample] / size.width).is_near(F64(sample) / F64(xs.size - 1), 1e-15)
-
-      // Each series may be rounded by a billionth of the canvas.
-      wanted = band.series.sum(at => series[at].values[sample] * layout.scale / size.height)
-      drawn = (bottom[sample] - top[sample]) / size.height
-      expect (drawn - wanted).abs() <= 1e-9 * F64(band.series.size)
-    }
-  }
-}
-
-// Clips each straight piece of the outline to the box's width, and looks at both its ends.
-fn expect_inside(box: Rect, outline: Outline) {
-  Outline { xs, top, bottom } = outline
-  expect 0.0 <= box.x and box.x + box.width <= xs[xs.size - 1]
-  for at in 1..xs.size {
-    (from, to) = (max(xs[at - 1], box.x), min(xs[at], box.x + box.width))
-    if from > to { continue }
-
-    rounding = 1e-12 * max(bottom[at - 1], bottom[at])
-    for x in [from, to] {
-      t = (x - xs[at - 1]) / (xs[at] - xs[at - 1])
-      expect top[at - 1] * (1.0 - t) + top[at] * t - rounding <= box.y
-      expect box.y + box.height - rounding <= bottom[at - 1] * (1.0 - t) + bottom[at] * t
-    }
-  }
-}
-
-// The anchor is at the first of the thickest samples, going out from the middle, left side first.
-fn expect_anchored(band: Band) {
-  Outline { xs, top, bottom } = band.outline
-  expect (band.anchor() is none) == (top == bottom)
-  anchor = band.anchor() else return
-
-  thickness = List.filled_by(xs.size, at => bottom[at] - top[at])
-  most = thickness.max() else panic("a band has samples")
-  for left in reverse 0..(xs.size + 1) / 2 {
-    for at in [left, xs.size - 1 - left] {
-      if (most - thickness[at]) / most > 1e-6 { continue }
-
-      expect anchor.x == xs[at] and top[at] <= anchor.y <= bottom[at]
-
-      // If a band is only a few floats thick, there may be none that's exactly halfway.
-      one_float = bottom[at] - bottom[at].nextafter(0.0)
-      expect (anchor.y - top[at]).is_near(bottom[at] - anchor.y, max(1e-6 * most, one_float))
-      return
-    }
-  }
-}
-
-// Measures the wobble again, from nothing but the outlines.
-fn wobble_on_canvas(layout: Layout, size: Extent) -> F64 {
-  var squares = 0.0, weights = 0.0, tallest = 0.0
-  for band in layout.bands {
-    top = band.outline.top.map(y => y / size.height)
-    bottom = band.outline.bottom.map(y => y / size.height)
-    for at in 0..top.size {
-      tallest = max(tallest, bottom[at] - layout.bands[0].outline.top[at] / size.height)
-      if at == 0 { continue }
-
-      weight = (bottom[at - 1] - top[at - 1]) + (bottom[at] - top[at])
-      movement = ((top[at] + bottom[at]) - (top[at - 1] + bottom[at - 1])) / 2.0
-      squares += weight * movement * movement
-      weights += weight
-    }
-  }
-
-  if weights == 0.0 { 0.0 } else { (squares / weights).sqrt() / tallest }
+import ./tests/helpers {
+  Gappy, Level, Limit, Percent, abc, alone, arrangement, block, canvas, decimal, diamond,
+  expect_rules, folded, named, names, rect, scaled, sized, small, steady, summary,
+  whale_and_minnows, zeros, zooms,
 }
 
 test "a restless series is moved out from between steady ones" {
@@ -229,13 +134,6 @@ test "thin series share a band that's as thick as they are together" {
   expect lay_out(series, canvas, Options { max_bands: 1 }).bands.map(band => band.name) == ["Other"]
 }
 
-// The positions of the series that are in the shared band.
-fn folded(series: [Series], options: Options = Options {}) -> List<Int> {
-  lay_out(series, canvas, options).bands
-    .filter(band => band.is_shared())
-    .flat_map(band => band.series)
-}
-
 test "a series is thin by its peak, wherever that is, and not by its sum" {
   var spike = List.filled(5, 0.0)
   spike[each(0..5)] = 3.0
@@ -244,8 +142,6 @@ test "a series is thin by its peak, wherever that is, and not by its sum" {
   expect folded(series) == [1, 2]
   expect folded(series, Options { thin_share: 0.0, max_bands: 3 }) == [1, 2]
 }
-
-fn steady(values: [F64]) -> List<Series> { values.map(value => named("steady", [value, value])) }
 
 test "by default, a series is folded if it's under 2% of the highest" {
   expect folded(steady([10_000.0, 200.0, 199.0, 0.0, 1.0])) == [2, 3, 4]
@@ -302,10 +198,6 @@ fn folded_plainly(peaks: [F64], options: Options) -> List<Int> {
   if shared.size == 1 { [] } else { shared.sorted() }
 }
 
-// With so few values, peaks often tie, or fall exactly on the share.
-type Level = Int where 0 <= it <= 8
-type Limit = Int where 1 <= it <= 8
-
 test "the series that fold are those that a plain version folds" (
   rows: [[Level; 3]; 7],
   eighths: Level,
@@ -316,17 +208,6 @@ test "the series that fold are those that a plain version folds" (
   options = Options { thin_share: F64(eighths) / 8.0, max_bands }
   expect folded(series, options) == folded_plainly(peaks, options)
   expect_rules(series, canvas, lay_out(series, canvas, options))
-}
-
-const abc: List<Series> = [named("A", [5.0, 1.0]), named("B", [6.0, 1.0]), named("C", [1.0, 5.0])]
-
-fn zeros(name: Str) -> Series { named(name, [0.0, 0.0]) }
-
-// The bands' names from the top, and the wobble.
-fn summary(series: [Series], options: Options = Options {}) -> Text {
-  layout = lay_out(series, canvas, options)
-  expect_rules(series, canvas, layout)
-  "{names(layout)}: {layout.wobble.to_fixed(4)}"
 }
 
 fn drawing(bands: [Band]) -> List<(Text, Outline, Rect?)> {
@@ -453,9 +334,6 @@ test "a thin series is folded with blank ones if the limit forces it, or another
   expect folded(series + [named("D", [1.0, 1.0])]) == [1, 2, 3]
 }
 
-// Each none is a series of zeros.
-type Gappy = List<[Level; 3]?> where 1 <= it.size <= 9
-
 test "empty bands come last, and the others are drawn just as they are without them" (
   rows: Gappy,
   eighths: Level,
@@ -532,13 +410,6 @@ test "the limit for blank is a share of the greatest total, at any scale and on 
   (height, scale) = each((100.0, none), (1e-30, none), (1e30, some(1e-30 / total)))
   bands = lay_out(series, sized(300.0, height), Options { thin_share: 0.0, scale }).bands
   expect bands[bands.size - 1].name == last
-}
-
-type Percent = Int where 1 <= it <= 100
-
-// The float that a caller gets by writing these digits and this power of ten.
-fn decimal(digits: Int, power: Int) -> F64 {
-  "{digits}e{power}".to_float() else panic("that's a number")
 }
 
 test "a series is thin just if it's under the share in the caller's own decimals" (
@@ -731,24 +602,6 @@ test "a band at the bottom of the tallest canvas has its anchor inside" {
   expect_rules(abc, size, lay_out(abc, size))
 }
 
-const zooms = Options { min_zoom: 0.5, max_zoom: 3.0 }
-
-fn sized(width: F64, height: F64) -> Extent { Extent { width, height } }
-
-fn rect(x: F64, y: F64, width: F64, height: F64) -> Rect { Rect { x, y, width, height } }
-
-// Alone, this fills the canvas.
-fn block(label: Extent?) -> Series { Series { name: "block", values: [1.0, 1.0], label } }
-
-// Alone, this has its corners at the middles of the canvas's sides.
-fn diamond(label: Extent?) -> Series { Series { name: "diamond", values: [0.0, 1.0, 0.0], label } }
-
-fn alone(series: Series, options: Options = zooms) -> Band {
-  layout = lay_out([series], canvas, options)
-  expect_rules([series], canvas, layout)
-  layout.bands[0]
-}
-
 // The zoom may fall short by one part in 10,000, and the box by as much of its size.
 fn expect_about(band: Band, zoom: F64, wanted: Rect) {
   expect band.fit is some(fit) and 0.9999 * zoom <= fit.zoom <= zoom
@@ -896,13 +749,6 @@ test "a shape that has to shrink still wins over a short form" {
   expect_about(band, 0.625, rect(9.375, 46.875, 281.25, 6.25))
 }
 
-// A thick series, and three that are folded. Each has a label that would fit the shared band.
-fn whale_and_minnows() -> List<Series> {
-  [("A", 96.0), ("B", 1.5), ("C", 1.5), ("D", 1.0)].map(((name, value)) => {
-    Series { name, values: [value, value], label: sized(40.0, 2.0) }
-  })
-}
-
 test "the shared band takes its shapes and short forms from the options" {
   options = Options {
     ..zooms,
@@ -972,30 +818,11 @@ test "labels in any form stay inside, go where their boxes would, and change not
   }
 }
 
-// Lays the series out at a given scale, and checks the rules for that.
-fn scaled(
-  series: [Series],
-  scale: F64,
-  options: Options = Options {},
-  size: Extent = canvas,
-) -> Layout {
-  layout = lay_out(series, size, Options { ..options, scale })
-  expect_drawn(series, size, layout)
-  expect layout.scale == scale
-
-  above = layout.bands[0].outline.top.min() else panic("a band has samples")
-  lowest = layout.bands[layout.bands.size - 1].outline.bottom.max() else panic("a band has samples")
-  expect (above / size.height).is_near((size.height - lowest) / size.height, 1e-15)
-  layout
-}
-
 // Each edge from the top, to three places.
 fn edges(layout: Layout) -> List<List<F64>> {
   lines = [layout.bands[0].outline.top].list() + layout.bands.map(band => band.outline.bottom)
   lines.map(line => line.map(y => y.round_to(3)))
 }
-
-fn names(layout: Layout) -> Text { layout.bands.map(band => band.name).join(" ") }
 
 test "at a given scale, twice the value is twice as thick" {
   expect edges(scaled(steady([1.0]), 20.0)) == [[40.0, 40.0], [60.0, 60.0]]
@@ -1139,11 +966,6 @@ test "a blank series that isn't all zeros adds to what's allowed for rounding" {
   series = steady([1.0, 1e-12])
   expect lay_out(series, canvas, Options { scale: 100.00000039 }).scale == 100.00000039
   expect lay_out(series, canvas, Options { scale: 100.00000041 }) fails :scale_too_large
-}
-
-// What no scale may change.
-fn arrangement(layout: Layout) -> (List<List<Int>>, F64, F64) {
-  (layout.bands.map(band => band.series), layout.wobble, layout.wobble_as_given)
 }
 
 test "a smaller scale only shrinks the picture toward the middle, and a larger one is refused" (
