@@ -204,3 +204,22 @@ fn wobble_on_canvas(layout: Layout, size: Extent) -> F64 {
 
   if weights == 0.0 { 0.0 } else { (squares / weights).sqrt() / tallest }
 }
+
+// The series that are blank are those with no value over the limit.
+pub fn expect_empty_last(series: [Series], options: Options, limit: F64) {
+  layout = lay_out(series, canvas, options)
+  expect_rules(series, canvas, layout)
+
+  empty = layout.bands
+    .filter(band => band.series.all(at => series[at].values.all(value => value <= limit)))
+    .sorted_by(band => (band.is_shared(), band.series[0]))
+  others = layout.bands[..layout.bands.size - empty.size]
+  expect layout.bands[others.size..] == empty
+  expect empty.all(band => band.outline.top == band.outline.bottom)
+  if others.is_empty() { return }
+
+  kept = others.flat_map(band => band.series).sorted()
+  without = lay_out(kept.map(at => series[at]), canvas, options)
+  renumbered = without.bands.map(band => Band { ..band, series: band.series.map(at => kept[at]) })
+  expect Layout { ..layout, bands: others } == Layout { ..without, bands: renumbered }
+}
