@@ -65,6 +65,12 @@ pub fn decimal(digits: Int, power: Int) -> F64 {
 
 pub fn names(layout: Layout) -> Text { layout.bands.map(band => band.name).join(" ") }
 
+// Each edge from the top, to three places.
+pub fn edges(layout: Layout) -> List<List<F64>> {
+  lines = [layout.bands[0].outline.top].list() + layout.bands.map(band => band.outline.bottom)
+  lines.map(line => line.map(y => y.round_to(3)))
+}
+
 // What no scale may change.
 pub fn arrangement(layout: Layout) -> (List<List<Int>>, F64, F64) {
   (layout.bands.map(band => band.series), layout.wobble, layout.wobble_as_given)
