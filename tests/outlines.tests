@@ -1,28 +1,8 @@
+// The outlines of a stream that fills its canvas.
+
 import random
-import ./tests/helpers { abc, canvas, expect_rules, folded, named, sized, summary, zeros }
-
-test "a restless series is moved out from between steady ones" {
-  series = [
-    named("a", [4.0, 4.0, 4.0]),
-    named("restless", [0.0, 2.0, 0.0]),
-    named("b", [4.0, 4.0, 4.0]),
-  ]
-  layout = lay_out(series, canvas)
-  expect_rules(series, canvas, layout)
-  expect layout.bands[1].name != "restless"
-
-  // As given, the steady bands have 8/9 of the weight, and each moves by a tenth of the total.
-  expect layout.wobble_as_given.is_near(0.1 * (8.0 / 9.0).sqrt(), 1e-9)
-  expect layout.wobble.is_near(layout.wobble_as_given / 3.0, 1e-9)
-}
-
-test "calm bands stay in the middle when no order wobbles less" {
-  // Series that rise and fall in proportion wobble the same in any order.
-  series = [1.0, 2.0, 3.0, 4.0, 5.0].map(size => named("tide", [size, 3.0 * size, size]))
-  layout = lay_out(series, canvas)
-  expect layout.wobble == layout.wobble_as_given
-  expect layout.bands.flat_map(band => band.series) == [3, 1, 0, 2, 4]
-}
+import streamgraph { Extent, Options, Series, lay_out }
+import ./helpers { canvas, expect_rules, named, sized }
 
 test "a lone series swells evenly about the middle of the canvas" {
   layout = lay_out([named("rain", [2.0, 4.0, 0.0])], canvas)
@@ -45,12 +25,6 @@ test "ordinary series keep the rules, and fill the canvas" (first: [u8; 5], rest
   for row in rest { series.push(named("another", row.map(n => F64(n) / 10.0))) }
 
   expect_rules(series, canvas, lay_out(series, canvas))
-}
-
-test "any floats at all are refused, or else keep the rules" (rows: List<[F64; 3]>, size: Extent) {
-  series = rows.map(row => named("any", row.map(value => value.abs())))
-  layout = lay_out(series, size) catch _ { return }
-  expect_rules(series, size, layout)
 }
 
 test "dozens of long series keep the rules" {
@@ -82,6 +56,14 @@ test "dozens of long series keep the rules" {
     > layout.bands.count(band => band.label is not none)
 }
 
+// Extreme input.
+
+test "any floats at all are refused, or else keep the rules" (rows: List<[F64; 3]>, size: Extent) {
+  series = rows.map(row => named("any", row.map(value => value.abs())))
+  layout = lay_out(series, size) catch _ { return }
+  expect_rules(series, size, layout)
+}
+
 // These give the largest sums inside, since the total is a hair under a power of two.
 test "series may swing between nothing and the whole stream in one step" {
   share = each(1.0, 1.0 / 3.0) * (1.0 - 1e-12)
@@ -107,12 +89,6 @@ test "huge and tiny values are drawn" {
   expect_rules(series, canvas, lay_out(series, canvas))
 }
 
-test "a shared band that isn't empty is ordered like any other" {
-  series = abc + [zeros("D"), named("E", [0.1, 0.1])]
-  expect summary(series, Options { max_bands: 4 }) == "B C Other A: 0.0250"
-  expect folded(series, Options { max_bands: 4 }) == [3, 4]
-}
-
 test "the largest and smallest canvases are drawn on" {
   length = each(F64.smallest_normal(), F64.max_value())
   size = sized(length, length)
@@ -121,37 +97,4 @@ test "the largest and smallest canvases are drawn on" {
   layout = lay_out(series, size)
   expect_rules(series, size, layout)
   expect layout.bands[0].label is not none
-}
-
-fn anchor_of(values: [F64]) -> (F64, F64)? {
-  anchor = try lay_out([Series { name: "unlabeled", values }], canvas).bands[0].anchor()
-  (anchor.x.round_to(3), anchor.y.round_to(3))
-}
-
-test "an anchor is at the thickest sample that's nearest the middle, and then the left one" {
-  expect anchor_of([0.0, 1.0, 0.0]) == (150.0, 50.0)
-  expect anchor_of([1.0, 2.0, 2.0, 1.0]) == (100.0, 50.0)
-  expect anchor_of([2.0, 1.0, 1.0, 2.0, 1.0]) == (225.0, 50.0)
-  expect anchor_of([0.0, 0.0]) is none
-}
-
-test "for an anchor, thickness within a millionth of the most counts as equal" {
-  expect anchor_of([0.0, 0.9999991, 1.0]) == (150.0, 50.0)
-  expect anchor_of([0.0, 0.9999989, 1.0]) == (300.0, 50.0)
-}
-
-test "of two samples beside the middle, the anchor takes the left, however they're rounded" {
-  half = each(1..=40)
-  band = lay_out([named("block", List.filled(2 * half, 1.0))], canvas).bands[0]
-  expect band.anchor()?.x == band.outline.xs[half - 1]
-}
-
-test "an empty band has no anchor" {
-  bands = lay_out([named("speck", [0.0, 1e-15]), named("river", [1.0, 1.0])], canvas).bands
-  expect bands.filter(band => band.anchor() is none).map(band => band.name) == ["speck"]
-}
-
-test "a band at the bottom of the tallest canvas has its anchor inside" {
-  size = Extent { ..canvas, height: F64.max_value() }
-  expect_rules(abc, size, lay_out(abc, size))
 }
