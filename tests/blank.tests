@@ -1,12 +1,16 @@
 // Blank series, and the empty bands that hold them. folding.tests says when they're folded.
 
-import streamgraph { Band, Options, Outline, Rect, lay_out }
+import streamgraph { Band, Layout, Options, Outline, Rect, lay_out }
 import ./helpers {
   Gappy, Level, Limit, abc, arrangement, canvas, decimal, expect_empty_last, folded, named, names,
-  scaled, sized, small, summary, zeros,
+  scaled, sized, small, steady, summary, zeros,
 }
 
 // Which series are blank, and which bands are empty.
+
+fn names_with_anchors(layout: Layout) -> Text {
+  layout.bands.filter(band => band.anchor() is not none).map(band => band.name).join(" ")
+}
 
 test "a band that's zero at only some samples isn't empty" {
   series = [named("A", [5.0, 0.0]), named("B", [6.0, 0.0]), named("C", [0.0, 5.0]), zeros("D")]
@@ -38,10 +42,36 @@ test "the limit for blank is a share of the greatest total, at any scale and on 
   expect bands[bands.size - 1].name == last
 }
 
+test "a value that's exactly at the limit isn't blank, and the float just below it is" {
+  limit = (1.0).ldexp(-30)
+  (value, order, anchored) = each((limit, "C B A", "C B"), (limit.nextafter(0.0), "C A B", "C"))
+  series = [zeros("A"), named("B", [value, value]), named("C", [1.0, 1.0])]
+  layout = lay_out(series, canvas, Options { thin_share: 0.0 })
+  expect names(layout) == order and names_with_anchors(layout) == anchored
+}
+
+test "a blank series can make another blank, by carrying the greatest total past a power of two" {
+  (speck, anchored) = each((0.0, "A B"), (2e-12, "A"))
+  series = [named("A", [0.999999999999, 0.0]), named("B", [0.0, 6e-10]), named("C", [speck, 0.0])]
+  layout = lay_out(series, canvas, Options { thin_share: 0.0 })
+  expect names(layout) == "A B C" and names_with_anchors(layout) == anchored
+  if speck == 0.0 { expect layout.bands[1].anchor()?.x == 300.0 }
+}
+
 test "a shared band of nothing but zeros is empty" {
   series = abc + [zeros("D"), zeros("E")]
   expect summary(series) == "A C B Other: 0.0201"
   expect folded(series) == [3, 4]
+}
+
+test "a shared band of blank series is empty, though together they're over the limit" {
+  series = [named("A", [1.0, 1.0])].list() + steady(List.filled(10, 9e-10))
+  layout = lay_out(series, canvas)
+  expect names(layout) == "A Other" and layout.scale == 100.0
+
+  other = layout.bands[1]
+  expect other.series == [1, 2, 3, 4, 5, 6, 7, 8, 9, 10]
+  expect other.outline.top == other.outline.bottom and other.anchor() is none
 }
 
 // Where empty bands go.

@@ -30,6 +30,12 @@ test "the thinnest are folded, however small they all are beside the highest" {
   expect folded(series, Options { thin_share: 0.0, max_bands: 3 }) == [1, 2]
 }
 
+test "a series of zeros counts toward max_bands, and so can get another folded with it" {
+  (series, options) = (abc + [zeros("D")], Options { max_bands: 3 })
+  expect summary(series, options) == "A Other B: 0.0201"
+  expect folded(series, options) == [2, 3]
+}
+
 // Which series are thin.
 
 test "a series is thin by its peak, wherever that is, and not by its sum" {
@@ -39,6 +45,13 @@ test "a series is thin by its peak, wherever that is, and not by its sum" {
   series = [named("spike", spike), trickle, trickle, named("river", List.filled(5, 100.0))]
   expect folded(series) == [1, 2]
   expect folded(series, Options { thin_share: 0.0, max_bands: 3 }) == [1, 2]
+}
+
+test "one spike can fold all the other series, unless thin_share is lowered" {
+  series = [named("A", [10.0, 10.0, 1000.0, 10.0])].list()
+    + ["B", "C", "D"].map(name => named(name, [15.0; 4]))
+  expect summary(series) == "A Other: 0.1267" and folded(series) == [1, 2, 3]
+  expect summary(series, Options { thin_share: 0.01 }) == "A C B D: 0.1267"
 }
 
 test "by default, a series is folded if it's under 2% of the highest" {

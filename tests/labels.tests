@@ -59,7 +59,16 @@ test "a label may have no width or height" {
   expect lay_out([dot], canvas).bands[0].label == rect(150.0, 50.0, 0.0, 0.0)
 }
 
-test "an empty band gets no label, however small or flat" {
+test "only a label with no height can lie where its band has no thickness" {
+  (height, box, zoom) =
+    each((0.0, some(rect(0.0, 50.0, 300.0, 0.0)), some(1.0)), (0.001, none, none))
+  late = Series { name: "A", values: [0.0, 0.0, 0.0, 1.0], label: sized(300.0, height) }
+  band = alone(late, Options {})
+  expect band.label == box and band.fit?.zoom == zoom
+  expect band.anchor() == Point { x: 300.0, y: 50.0 }
+}
+
+test "an empty band gets no label, even a tiny one or one with no height" {
   (label, min_zoom, y) = each((small, 1e-300, 46.0), (sized(40.0, 0.0), 1.0, 50.0))
   bands =
     lay_out([block(label), Series { ..zeros("B"), label }], canvas, Options { min_zoom }).bands

@@ -31,3 +31,10 @@ test "a shared band that isn't empty is ordered like any other" {
   expect summary(series, Options { max_bands: 4 }) == "B C Other A: 0.0250"
   expect folded(series, Options { max_bands: 4 }) == [3, 4]
 }
+
+test "listing the series differently can give an order that wobbles less" {
+  (a, b) = (named("A", [0.0, 0.0, 0.0, 8.0]), named("B", [7.0, 0.0, 0.0, 0.0]))
+  (c, d) = (named("C", [0.0, 0.0, 0.0, 5.0]), named("D", [0.0, 0.0, 6.0, 0.0]))
+  expect summary([a, b, c, d]) == "D B C A: 0.1826"
+  expect summary([a, b, d, c]) == "A B D C: 0.0252"
+}

@@ -61,6 +61,13 @@ test "a scale has to be finite and above 0" {
   expect lay_out([each(block(none), zeros("A"))], canvas, Options { scale }) fails :bad_scale
 }
 
+test "the series are checked first, then the canvas, and then the options" {
+  (sliver, options) = (sized(300.0, 1e-310), Options { max_bands: 0 })
+  expect lay_out([named("A", [1.0, -1.0])], sliver, options) fails :bad_value(0, 1)
+  expect lay_out([named("A", [1.0, 1.0])], sliver, options) fails :bad_canvas
+  expect lay_out([named("A", [1.0, 1.0])], canvas, options) fails :bad_max_bands
+}
+
 fn reason(problem: Problem) -> Text { "{problem}" }
 
 test reason {
