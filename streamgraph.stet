@@ -235,21 +235,21 @@ pub fn lay_out(series: [Series], canvas: Extent, options: Options = Options {}) 
   ordered = order.arrange(given, samples - 1)
 
   edges = stack.edges_of(ordered, samples - 1)
-  full = Projection.fitting(edges, canvas.height)
-  spec filled = Working { exponent, singles, given, drawn: ordered, edges, view: full }
-  prove filled.is_made_from(rows, samples)
-  proof if is_ordinary(series, canvas) { span_is_fine(filled, rows, samples) }
-  prove filled.is_improvement(samples - 1)
-  prove filled.is_tight_stack_of(series, canvas)
+  full = Projection.filling(edges, canvas.height)
+  spec stacked = Working { exponent, singles, given, drawn: ordered, edges, view: full }
+  prove stacked.is_made_from(rows, samples)
+  proof if is_ordinary(series, canvas) { span_is_fine(stacked, rows, samples) }
+  prove stacked.is_improvement(samples - 1)
+  prove stacked.is_tight_stack_of(series, canvas)
   (view, scale) = if options.scale is some(wanted) {
     // The baseline is rounded at each sample, and so is each series that isn't all zeros.
     roundings = samples + rows.count(row => row.any(value => value != 0.0))
     (full.at_scale(wanted, exponent, roundings) else fail :scale_too_large, wanted)
   } else {
-    (full, full.scale(exponent) else fail :out_of_scale)
+    (full, full.filling_scale(exponent) else fail :out_of_scale)
   }
 
-  spec working = Working { ..filled, view }
+  spec working = Working { ..stacked, view }
   prove working.is_made_from(rows, samples)
   outlines = view.outlines(edges, canvas.width)
 

@@ -15,9 +15,9 @@ pub fn arrange(layers: [Layer], steps: Size) -> List<Layer> {
   claim is_settled(result, steps)
   claim terminates
 
-  filled = layers.filter(layer => not layer.is_empty())
+  nonempty = layers.filter(layer => not layer.is_empty())
   empty = layers.filter(layer => layer.is_empty())
-  settled = settle(filled, steps)
+  settled = settle(nonempty, steps)
   proof {
     empty_can_go(layers, steps)
     flat_can_follow(settled, empty, steps)

@@ -17,13 +17,29 @@ const most_rounding = 1e-6
 // the middle of the canvas's height.
 pub data Projection { low: Int, span: Int, length: F64, height: F64 }
 
-pub fn Projection.fitting(edges: [List<Int>], height: F64) -> Projection {
+// Stretches the edges over the whole of this height.
+pub fn Projection.filling(edges: [List<Int>], height: F64) -> Projection {
   claim identical(result.height, height) and identical(result.length, height)
   claim if is_stacked(edges) { result.covers(edges) and result.is_reached_by(edges) }
 
   low = edges[0].min() else panic("there's at least one sample")
   high = edges[edges.size - 1].max() else panic("there's at least one sample")
   Projection { low, span: high - low, length: height, height }
+}
+
+// The scale that fills the canvas: its height for a value of 1, where a unit is 2^exponent. It's
+// none if no float holds that accurately. When every value is zero, any is right, and this gives 1.
+pub fn Projection.filling_scale(self, exponent: Exponent) -> F64? {
+  proved require identical(@length, @height)
+  claim if @is_ordinary(exponent) {
+    result is some(scale) and @is_scale(scale, two_to(-exponent))
+  }
+
+  if @span == 0 { return 1.0 }
+  (filling, power) = @filling_unit_height()
+  scale = filling.ldexp(power - exponent)
+  proof if @is_ordinary(exponent) { scale_is_close(self, exponent) }
+  if is_usable_length(scale) { scale } else { none }
 }
 
 // The same positions at a given scale, where a unit is 2^exponent. It's none if they don't fit.
@@ -48,10 +64,9 @@ pub fn Projection.at_scale(self, scale: F64, exponent: Exponent, roundings: Size
   if @span == 0 { return self }
 
   // Both are heights of one unit, divided by 2^power to keep them in a float's range. They're equal
-  // if the scale is the one that `scale` gives.
-  (_, power) = @height.frexp()
+  // if the scale is the one that `filling_scale` gives.
+  (filling, power) = @filling_unit_height()
   wanted = scale.ldexp(exponent - power)
-  filling = @height.ldexp(-power) / F64(@span)
   spare = min(F64(roundings) * one_rounding, most_rounding)
   proof if @is_ordinary(exponent) { given_scale_is_close(self, scale, exponent, spare) }
   if wanted > filling * (1.0 + spare) { return none }
@@ -63,6 +78,13 @@ pub fn Projection.at_scale(self, scale: F64, exponent: Exponent, roundings: Size
   }
 
   view
+}
+
+// The height of one unit when the stream fills the canvas, as a number and the power of two to
+// multiply it by. The product itself may be out of a float's range.
+fn Projection.filling_unit_height(self) -> (F64, Int) {
+  (_, power) = @height.frexp()
+  (@height.ldexp(-power) / F64(@span), power)
 }
 
 // The space above the stream, and below it.
@@ -82,22 +104,6 @@ fn Projection.y(self, position: Int) -> F64 {
 
 // Dividing first keeps rounding from carrying a position past the canvas's edge.
 fn part_of(length: F64, part: Int, whole: Int) -> F64 { length * (F64(part) / F64(whole)) }
-
-// The scale that fills the canvas: its height for a value of 1, where a unit is 2^exponent. It's
-// none if no float holds that accurately. When every value is zero, any is right, and this gives 1.
-pub fn Projection.scale(self, exponent: Exponent) -> F64? {
-  proved require identical(@length, @height)
-  claim if @is_ordinary(exponent) {
-    result is some(scale) and @is_scale(scale, two_to(-exponent))
-  }
-
-  if @span == 0 { return 1.0 }
-  (_, power) = @height.frexp()
-  fraction = @height.ldexp(-power)
-  scale = (fraction / F64(@span)).ldexp(power - exponent)
-  proof if @is_ordinary(exponent) { scale_is_close(self, exponent) }
-  if is_usable_length(scale) { scale } else { none }
-}
 
 // Floats below the smallest normal one have too few digits to keep proportions.
 pub fn is_usable_length(length: F64) -> Bool { F64.smallest_normal() <= length <= F64.max_value() }

@@ -150,6 +150,8 @@ pub proof fn expand(layers: [Layer], step: Int, shift: Int) {
   if layers.size > 0 { expand(layers[..layers.size - 1], step, shift) }
 }
 
+// Nothing calls this, but keep it. README.md relies on it to say that no other shift of the
+// baseline would lower the wobble.
 pub proof fn no_shift_is_better(layers: [Layer], step: Int, other: Int) {
   claim step_wobble(layers, step, best_shift_of(layers, step)) <= step_wobble(layers, step, other)
 

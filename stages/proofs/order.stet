@@ -22,15 +22,15 @@ proof fn wobble_alike(a: [Layer], b: [Layer], steps: Int) {
 }
 
 proof fn empty_can_go(layers: [Layer], steps: Int) {
-  spec filled = layers.filter(layer => not layer.is_flat())
+  spec nonempty = layers.filter(layer => not layer.is_flat())
 
-  claim wobble_of(filled, steps) == wobble_of(layers, steps)
+  claim wobble_of(nonempty, steps) == wobble_of(layers, steps)
 
-  prove every step in 0..steps { move_alike(filled, layers, step) } by {
+  prove every step in 0..steps { move_alike(nonempty, layers, step) } by {
     empty_add_nothing(layers, step)
   }
 
-  wobble_alike(filled, layers, steps)
+  wobble_alike(nonempty, layers, steps)
 }
 
 proof fn empty_add_nothing(layers: [Layer], step: Int) {
