@@ -147,8 +147,8 @@ spec fn has_label_inside(band: Band) -> Bool {
   if band.label is some(box) { band.outline.encloses(box) } else { true }
 }
 
-spec fn is_bare_if_unseen(band: Band) -> Bool {
-  band.outline.top != band.outline.bottom or (band.label is none and band.fit is none)
+spec fn has_no_label_without_thickness(band: Band) -> Bool {
+  geometry.has_thickness_spec(band.outline) or (band.label is none and band.fit is none)
 }
 
 spec fn is_named_for(band: Band, series: [Series], options: Options) -> Bool {

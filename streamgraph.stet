@@ -206,7 +206,7 @@ pub fn lay_out(series: [Series], canvas: Extent, options: Options = Options {}) 
 
   // A band that's drawn with no thickness anywhere has no label and no fit.
   claim if succeeds {
-    every band in result.bands { is_bare_if_unseen(band) }
+    every band in result.bands { has_no_label_without_thickness(band) }
   }
 
   // A band has its own series' name and label sizes, or else the shared ones. Its label's box is
@@ -231,7 +231,7 @@ pub fn lay_out(series: [Series], canvas: Extent, options: Options = Options {}) 
   singles = units.to_layers(rows, exponent)
   max_bands = options.max_bands else series.size
   given = folding.fold(singles, rows, samples, options.thin_share, max_bands)
-  proof empty_is_flat(given, singles, series, exponent, samples)
+  proof empty_means_all_blank(given, singles, series, exponent, samples)
   ordered = order.arrange(given, samples - 1)
 
   edges = stack.edges_of(ordered, samples - 1)
@@ -308,7 +308,7 @@ fn band_for(members: [Int], outline: Outline, series: [Series], options: Options
   proved require 0.0 < options.min_zoom <= 1.0 <= options.max_zoom
   claim result.series == members and identical(result.outline, outline)
   claim if outline.is_well_formed() { has_label_inside(result) }
-  claim is_bare_if_unseen(result)
+  claim has_no_label_without_thickness(result)
   claim is_named_for(result, series, options)
   claim falls_back_in_turn(result, series, options)
 

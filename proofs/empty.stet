@@ -1,14 +1,18 @@
-// Why what's proved of layers with no thickness in whole units holds of the caller's blank series.
+// Why what's proved of empty layers holds of empty bands, and of the caller's blank series.
 
 part of streamgraph
 
-spec fn are_flat_if_blank(layers: [Layer], series: [Series], exponent: units.Exponent) -> Bool {
+spec fn are_empty_just_if_blank(
+  layers: [Layer],
+  series: [Series],
+  exponent: units.Exponent,
+) -> Bool {
   every layer in layers {
-    layer.is_flat() == every at in layer.series { is_blank(series, at, exponent) }
+    layer.is_empty_spec() == every at in layer.series { is_blank(series, at, exponent) }
   }
 }
 
-proof fn empty_is_flat(
+proof fn empty_means_all_blank(
   layers: [Layer],
   singles: [Layer],
   series: [Series],
@@ -16,7 +20,7 @@ proof fn empty_is_flat(
   samples: Int,
 ) {
   require every at, single in singles {
-    single.thickness.size == samples and single.is_flat() == is_blank(series, at, exponent)
+    single.thickness.size == samples and single.is_empty_spec() == is_blank(series, at, exponent)
   }
 
   require every layer in layers {
@@ -25,7 +29,7 @@ proof fn empty_is_flat(
       and folding.is_sum_of_series(layer, singles, samples)
   }
 
-  claim are_flat_if_blank(layers, series, exponent)
+  claim are_empty_just_if_blank(layers, series, exponent)
 }
 
 proof fn empty_bands_are_last(
@@ -35,7 +39,7 @@ proof fn empty_bands_are_last(
   exponent: units.Exponent,
 ) {
   require bands.size == layers.size and every k, band in bands { band.series == layers[k].series }
-  require order.has_empty_last(layers) and are_flat_if_blank(layers, series, exponent)
+  require order.has_empty_last(layers) and are_empty_just_if_blank(layers, series, exponent)
 
   claim has_empty_last(bands, series, exponent)
 }
@@ -49,7 +53,7 @@ proof fn none_is_hidden(
 ) {
   require bands.size == layers.size and every k, band in bands { band.series == layers[k].series }
   require singles.size == series.size
-    and every at, single in singles { single.is_flat() == is_blank(series, at, exponent) }
+    and every at, single in singles { single.is_empty_spec() == is_blank(series, at, exponent) }
   require every layer in layers { not folding.hides_one(layer.series, singles) }
 
   claim every band in bands { not hides_one_among_blanks(band.series, series, exponent) }

@@ -1,16 +1,17 @@
 // Finds the point in a band that a line or a tooltip can aim at.
 
-import ./geometry { Outline, Point }
+import ./geometry { Outline, Point, has_thickness }
 
 // A sample that has this share of the greatest thickness counts as being as thick.
 const as_thick = 1.0 - 1e-6
 
 // Halfway between the edges, at the thickest sample that's nearest the middle, and then leftmost.
 pub fn find(outline: Outline) -> Point? {
+  if not has_thickness(outline) { return none }
+
   Outline { xs, top, bottom } = outline
   var most = 0.0
   for at in 0..xs.size { most = max(most, bottom[at] - top[at]) }
-  if most == 0.0 { return none }
 
   // The distance is counted in samples, since rounding in xs could break a tie the wrong way.
   thickest = try List

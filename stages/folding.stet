@@ -76,8 +76,8 @@ fn choose(peaks: [F64], layers: [Layer], thin_share: F64, max_bands: Int) -> Lis
   }
 
   claim peaks.size - result.count_of(true) + 1 == max_bands or every i in 0..peaks.size {
-    if result[i] and not layers[i].is_flat() {
-      any j in 0..peaks.size { j != i and result[j] and not layers[j].is_flat() }
+    if result[i] and not layers[i].is_empty_spec() {
+      any j in 0..peaks.size { j != i and result[j] and not layers[j].is_empty_spec() }
     }
   }
 
@@ -151,7 +151,7 @@ pub spec fn is_fair(shared: [Int], own: [Int], rows: [List<F64>]) -> Bool {
 pub spec fn hides_one(series: [Int], singles: [Layer]) -> Bool {
   series.size > 1 and any only in series {
     every at in series {
-      (0 <= at < singles.size and singles[at].is_flat()) == (at != only)
+      (0 <= at < singles.size and singles[at].is_empty_spec()) == (at != only)
     }
   }
 }

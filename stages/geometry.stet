@@ -47,6 +47,23 @@ fn Outline.clears_side(self, box: Rect, x: F64) -> Bool {
   edge_at(@xs, @top, step, x) <= box.y and box.y + box.height <= edge_at(@xs, @bottom, step, x)
 }
 
+// Whether the band is drawn with any thickness. An empty band has none, and a tiny scale can leave
+// others with none too. This isn't a method, since the package's users can call those.
+pub fn has_thickness(outline: Outline) -> Bool {
+  claim result == has_thickness_spec(outline)
+
+  for at in 0..outline.xs.size {
+    if outline.top[at] < outline.bottom[at] { return true }
+  }
+
+  false
+}
+
+// The same idea, for claims. It's kept apart from the code, so that one slip can't change both.
+pub spec fn has_thickness_spec(outline: Outline) -> Bool {
+  any at in 0..outline.xs.size { outline.top[at] < outline.bottom[at] }
+}
+
 // Where an edge is at x, which lies between the sample numbered step and the next.
 pub fn edge_at(xs: [F64], edge: [F64], step: Int, x: F64) -> F64 {
   // The formula could be a rounding error away from the sample at this end.

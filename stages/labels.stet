@@ -7,7 +7,7 @@
 //
 // A label may have nothing to spare, so the window has to round just as `Outline.contains` does.
 
-import ./geometry { Extent, Outline, Rect, edge_at }
+import ./geometry { Extent, Outline, Rect, edge_at, has_thickness, has_thickness_spec }
 
 // A gap that has this share of another's room counts as having as much. Equal rooms seldom come out
 // exactly equal, since the edges have been rounded to whole units and then to floats.
@@ -19,10 +19,10 @@ pub fn place(outline: Outline, size: Extent) -> Rect? {
     outline.contains(box) and identical((box.width, box.height), (size.width, size.height))
   }
 
-  claim if outline.top == outline.bottom { result is none }
+  claim if not has_thickness_spec(outline) { result is none }
 
-  // A band that isn't there has no room, even for a box with no height.
-  if outline.top == outline.bottom { return none }
+  // A band with no thickness has no room, even for a box with no height.
+  if not has_thickness(outline) { return none }
   gap = try best_gap(outline, size)
   box = Rect { x: gap.left, y: gap.top_for(size.height), width: size.width, height: size.height }
   if not outline.contains(box) { panic("a box that's within a gap is within the band") }

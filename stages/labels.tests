@@ -21,10 +21,10 @@ test "a label that only fits with neither side at a sample is still placed" {
 }
 
 test "of two places with equal room, a label takes the one nearer the middle" {
-  flat = List.filled(8, 0.0)
+  level = List.filled(8, 0.0)
   bulges = [1.0, 9.0, 1.0, 1.0, 1.0, 9.0, 1.0, 1.0]
-  expect corner(band(flat, bulges), 5.0, 7.0) == (47.5, 0.0)
-  expect corner(band(flat, bulges.reversed()), 5.0, 7.0) == (17.5, 0.0)
+  expect corner(band(level, bulges), 5.0, 7.0) == (47.5, 0.0)
+  expect corner(band(level, bulges.reversed()), 5.0, 7.0) == (17.5, 0.0)
 }
 
 test "a thick band may be too steep for a label" {

@@ -15,13 +15,13 @@ pub fn Layer.growth(self, step: Int) -> Int { @thickness[step + 1] - @thickness[
 
 // Whether all its series are blank, which is to say that each of their values was rounded to 0.
 pub fn Layer.is_empty(self) -> Bool {
-  claim result == @is_flat()
+  claim result == @is_empty_spec()
 
   @thickness.all(units => units == 0)
 }
 
-// It has no thickness at any sample.
-pub spec fn Layer.is_flat(self) -> Bool {
+// The same idea, for claims. It's kept apart from the code, so that one slip can't change both.
+pub spec fn Layer.is_empty_spec(self) -> Bool {
   every units in @thickness { units == 0 }
 }
 

@@ -20,7 +20,7 @@ pub fn arrange(layers: [Layer], steps: Size) -> List<Layer> {
   settled = settle(nonempty, steps)
   proof {
     empty_can_go(layers, steps)
-    flat_can_follow(settled, empty, steps)
+    empty_can_follow(settled, empty, steps)
     stays_settled(settled, empty, steps)
     if is_in_given_order(layers) { empty_keep_order(layers) }
   }
@@ -153,8 +153,8 @@ fn total(motions: [Motion]) -> i128 {
 // Only an empty layer ever follows an empty one, and they're in the order given.
 pub spec fn has_empty_last(layers: [Layer]) -> Bool {
   every k in 1..layers.size {
-    if layers[k - 1].is_flat() {
-      layers[k].is_flat() and comes_before(layers[k - 1].series, layers[k].series)
+    if layers[k - 1].is_empty_spec() {
+      layers[k].is_empty_spec() and comes_before(layers[k - 1].series, layers[k].series)
     }
   }
 }

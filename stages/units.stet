@@ -61,7 +61,7 @@ pub fn to_layers(rows: [List<F64>], exponent: Exponent) -> List<Layer> {
   claim result.size == rows.size and every at, layer in result { layer.series == [at] }
   claim is_rounding_of(result, rows, exponent)
   claim every at, layer in result {
-    layer.thickness.size == rows[at].size and layer.is_flat() == is_blank(rows[at], exponent)
+    layer.thickness.size == rows[at].size and layer.is_empty_spec() == is_blank(rows[at], exponent)
   }
 
   List.filled_by(rows.size, at => Layer {

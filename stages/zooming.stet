@@ -3,7 +3,7 @@
 // A box that has room still has it when it shrinks, so this is a binary search. Each trial places
 // a box of that size, so room is judged just as it is for a label that isn't zoomed.
 
-import ./geometry { Extent, Outline, Rect }
+import ./geometry { Extent, Outline, Rect, has_thickness_spec }
 import ./labels
 
 // A zoom may fall short by one part in 10,000. This leaves some of that for rounding.
@@ -55,7 +55,7 @@ pub fn at_zoom(outline: Outline, size: Extent, zoom: F64) -> Zoomed? {
 // The box is inside a band that has some thickness, and is the size times the zoom.
 pub spec fn Zoomed.is_of(self, size: Extent, outline: Outline) -> Bool {
   identical((@box.width, @box.height), (size.width * @zoom, size.height * @zoom))
-    and outline.top != outline.bottom
+    and has_thickness_spec(outline)
     and if outline.is_well_formed() { outline.encloses(@box) } else { true }
 }
 

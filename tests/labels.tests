@@ -98,8 +98,8 @@ test "a dot of a label, in any form, goes in just the bands that are drawn with 
   }
 
   for band in lay_out(series, canvas, options).bands {
-    is_there = band.outline.top != band.outline.bottom
-    expect (band.label is not none) == is_there and (band.fit is not none) == is_there
+    has_thickness = band.outline.top != band.outline.bottom
+    expect (band.label is not none) == has_thickness and (band.fit is not none) == has_thickness
   }
 }
 

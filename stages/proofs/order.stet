@@ -22,7 +22,7 @@ proof fn wobble_alike(a: [Layer], b: [Layer], steps: Int) {
 }
 
 proof fn empty_can_go(layers: [Layer], steps: Int) {
-  spec nonempty = layers.filter(layer => not layer.is_flat())
+  spec nonempty = layers.filter(layer => not layer.is_empty_spec())
 
   claim wobble_of(nonempty, steps) == wobble_of(layers, steps)
 
@@ -34,43 +34,43 @@ proof fn empty_can_go(layers: [Layer], steps: Int) {
 }
 
 proof fn empty_add_nothing(layers: [Layer], step: Int) {
-  claim move_alike(layers.filter(layer => not layer.is_flat()), layers, step)
+  claim move_alike(layers.filter(layer => not layer.is_empty_spec()), layers, step)
 
   if layers.last() is some(last) {
     spec before = layers[..layers.size - 1]
     empty_add_nothing(before, step)
-    wobble.add_layer(before.filter(layer => not layer.is_flat()), last, step)
+    wobble.add_layer(before.filter(layer => not layer.is_empty_spec()), last, step)
   }
 }
 
-proof fn flat_can_follow(layers: [Layer], flat: [Layer], steps: Int) {
-  require every layer in flat { layer.is_flat() }
-  claim wobble_of(layers + flat, steps) == wobble_of(layers, steps)
+proof fn empty_can_follow(layers: [Layer], empty: [Layer], steps: Int) {
+  require every layer in empty { layer.is_empty_spec() }
+  claim wobble_of(layers + empty, steps) == wobble_of(layers, steps)
 
-  if flat.last() is some(last) {
-    spec before = layers + flat[..flat.size - 1]
-    flat_can_follow(layers, flat[..flat.size - 1], steps)
+  if empty.last() is some(last) {
+    spec before = layers + empty[..empty.size - 1]
+    empty_can_follow(layers, empty[..empty.size - 1], steps)
     wobble_alike(before + [last], before, steps)
   }
 }
 
-proof fn stays_settled(layers: [Layer], flat: [Layer], steps: Int) {
-  require is_settled(layers, steps) and every layer in flat { layer.is_flat() }
-  claim is_settled(layers + flat, steps)
+proof fn stays_settled(layers: [Layer], empty: [Layer], steps: Int) {
+  require is_settled(layers, steps) and every layer in empty { layer.is_empty_spec() }
+  claim is_settled(layers + empty, steps)
 
-  spec all = layers + flat
-  flat_can_follow(layers, flat, steps)
+  spec all = layers + empty
+  empty_can_follow(layers, empty, steps)
   prove every k in 0..all.size - 1 { not swap_helps(all, k, steps) } by {
     if k + 1 < layers.size {
-      flat_can_follow(layers.swapped(k, k + 1), flat, steps)
+      empty_can_follow(layers.swapped(k, k + 1), empty, steps)
     } else {
-      flat_swap_is_idle(all, k, steps)
+      empty_swap_is_idle(all, k, steps)
     }
   }
 }
 
-proof fn flat_swap_is_idle(layers: [Layer], k: Int, steps: Int) {
-  require 0 <= k < layers.size - 1 and layers[k + 1].is_flat()
+proof fn empty_swap_is_idle(layers: [Layer], k: Int, steps: Int) {
+  require 0 <= k < layers.size - 1 and layers[k + 1].is_empty_spec()
   claim wobble_of(layers.swapped(k, k + 1), steps) == wobble_of(layers, steps)
 
   prove every step in 0..steps { move_alike(layers.swapped(k, k + 1), layers, step) } by {
@@ -83,7 +83,7 @@ proof fn flat_swap_is_idle(layers: [Layer], k: Int, steps: Int) {
 proof fn empty_keep_order(layers: [Layer]) {
   require is_in_given_order(layers)
 
-  spec empty = layers.filter(layer => layer.is_flat())
+  spec empty = layers.filter(layer => layer.is_empty_spec())
 
   claim is_in_given_order(empty)
   claim if empty.last() is some(last) {
