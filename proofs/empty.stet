@@ -54,7 +54,7 @@ proof fn none_is_hidden(
   require bands.size == layers.size and every k, band in bands { band.series == layers[k].series }
   require singles.size == series.size
     and every at, single in singles { single.is_empty_spec() == is_blank(series, at, exponent) }
-  require every layer in layers { not folding.hides_one(layer.series, singles) }
+  require every layer in layers { not folding.hides_one_among_blanks(layer.series, singles) }
 
   claim every band in bands { not hides_one_among_blanks(band.series, series, exponent) }
 }

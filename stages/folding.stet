@@ -30,8 +30,9 @@ pub fn fold(
     every second in result { is_fair(first.series, second.series, rows) }
   }
 
+  // A series that isn't blank is never folded with only blank ones, unless max_bands forces it.
   claim (result.size == max_bands and max_bands < layers.size)
-    or every layer in result { not hides_one(layer.series, layers) }
+    or every layer in result { not hides_one_among_blanks(layer.series, layers) }
 
   is_folded = choose(rows.map(row => peak(row)), layers, thin_share, max_bands)
   var kept = List<Layer>(), shared = Layer { series: [], thickness: List.filled(samples, Size(0)) }
@@ -75,6 +76,7 @@ fn choose(peaks: [F64], layers: [Layer], thin_share: F64, max_bands: Int) -> Lis
     }
   }
 
+  // A series that isn't blank is never folded with only blank ones, unless max_bands forces it.
   claim peaks.size - result.count_of(true) + 1 == max_bands or every i in 0..peaks.size {
     if result[i] and not layers[i].is_empty_spec() {
       any j in 0..peaks.size { j != i and result[j] and not layers[j].is_empty_spec() }
@@ -86,19 +88,16 @@ fn choose(peaks: [F64], layers: [Layer], thin_share: F64, max_bands: Int) -> Lis
   thinnest_first = List.filled_by(peaks.size, at => at).sorted_by(at => (peaks[at], -at))
   is_blank = thinnest_first[..thin].map(at => layers[at].is_empty())
 
-  // The shared band takes up one of the places.
-  extra = if peaks.size > max_bands { peaks.size - max_bands + 1 } else { 0 }
-  count = max(count_to_fold(is_blank), extra)
-
-  // Folding a lone series would save no room, and lose its name.
-  var is_folded = List.filled(peaks.size, false)
-  if count < 2 { return is_folded }
+  // The shared band takes up one of the places, so the limit never forces just one series to fold.
+  forced = if peaks.size > max_bands { peaks.size - max_bands + 1 } else { 0 }
+  count = max(count_to_fold(is_blank), forced)
 
   // No series comes up twice, so each pass folds one more.
   prove every j in 0..peaks.size {
     every i in 0..j { thinnest_first[i] != thinnest_first[j] }
   }
 
+  var is_folded = List.filled(peaks.size, false)
   for rank, at in thinnest_first[..count] {
     invariant is_folded.size == peaks.size and is_folded.count_of(true) == rank
     invariant every earlier in 0..rank { is_folded[thinnest_first[earlier]] }
@@ -110,16 +109,18 @@ fn choose(peaks: [F64], layers: [Layer], thin_share: F64, max_bands: Int) -> Lis
   is_folded
 }
 
-// Takes whether each thin series is blank, thinnest first. If just one isn't, folding stops short
-// of it, since the shared band would show nothing else.
+// Takes whether each thin series is blank, thinnest first, and says how many to fold. A lone thin
+// series is spared, since the shared band would show nothing else, and it would lose its name.
 fn count_to_fold(is_blank: [Bool]) -> Int {
-  claim 0 <= result <= is_blank.size
+  claim 0 <= result <= is_blank.size and result != 1
   claim every i in 0..result {
     is_blank[i] or any j in 0..result { j != i and not is_blank[j] }
   }
 
-  first = is_blank.find(false) else return is_blank.size
-  if is_blank[first + 1..].has(false) { is_blank.size } else { first }
+  // A series is alone if it's the only one that isn't blank, or the only one that's left to fold.
+  var count = is_blank.size
+  if is_blank.find(false) is some(first) and not is_blank[first + 1..].has(false) { count = first }
+  if count == 1 { 0 } else { count }
 }
 
 fn absorb(edit shared: Layer, layer: Layer, samples: Size) {
@@ -148,7 +149,7 @@ pub spec fn is_fair(shared: [Int], own: [Int], rows: [List<F64>]) -> Bool {
 }
 
 // Takes the series of a layer. There are several, and all but one are blank.
-pub spec fn hides_one(series: [Int], singles: [Layer]) -> Bool {
+pub spec fn hides_one_among_blanks(series: [Int], singles: [Layer]) -> Bool {
   series.size > 1 and any only in series {
     every at in series {
       (0 <= at < singles.size and singles[at].is_empty_spec()) == (at != only)
