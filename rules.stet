@@ -32,17 +32,16 @@ spec fn is_drawable_label(label: Extent?) -> Bool {
   size.width.is_finite() and size.width >= 0.0 and size.height.is_finite() and size.height >= 0.0
 }
 
-// The input for which rounding errors are bounded by proof: at most 10,000 series, whose highest
-// value is from 1e-9 to 1e18, on a canvas whose height is from 1e-9 to 1e9.
+// The input for which rounding errors are bounded by proof. Its limits are in stages/bounds.stet.
 spec fn is_ordinary(series: [Series], canvas: Extent) -> Bool {
   series.size > 0
     and units.is_ordinary(series.map(one => one.values), series[0].values.size)
-    and projection.is_ordinary_height(canvas.height)
+    and bounds.is_ordinary_height(canvas.height)
 }
 
-// No scale is given, or one of at least 1e-24.
+// No scale is given, or one that's large enough for those proofs.
 spec fn has_ordinary_scale(options: Options) -> Bool {
-  if options.scale is some(scale) { projection.is_ordinary_scale(scale) } else { true }
+  if options.scale is some(scale) { scale >= bounds.least_scale } else { true }
 }
 
 // The stream fills the canvas, on a scale that the reported one is over by a millionth at most.

@@ -5,6 +5,7 @@ pub module
 part rules, proofs/empty, proofs/thickness, proofs/thinnest
 
 import ./stages/anchors
+import ./stages/bounds
 import ./stages/fitting { Sizes }
 import ./stages/folding
 import ./stages/geometry

@@ -9,7 +9,7 @@ proof fn span_is_fine(working: Working, rows: [List<F64>], samples: Int) {
   require stack.is_stack_of(working.edges, working.drawn, samples - 1)
     and working.view.covers(working.edges)
 
-  claim working.view.span >= 536_000_000
+  claim working.view.span >= bounds.least_span
 
   prove every sample in 0..samples { total_at(working.singles, sample) <= working.view.span } by {
     edge_is_total(working.edges, working.drawn, samples - 1, working.drawn.size, sample)
@@ -37,8 +37,7 @@ proof fn bands_fill_height(working: Working, bands: [Band], steps: Int, canvas: 
 proof fn bands_are_centered(working: Working, bands: [Band], steps: Int, canvas: Extent) {
   require working.is_drawn_as(bands, steps) and working.view.is_reached_by(working.edges)
   require bands.size > 0 and working.view.span > 0 and working.view.is_within()
-  require projection.is_ordinary_height(canvas.height)
-    and identical(working.view.height, canvas.height)
+  require bounds.is_ordinary_height(canvas.height) and identical(working.view.height, canvas.height)
 
   claim is_centered(bands, canvas)
 
@@ -112,7 +111,7 @@ proof fn layer_is_close(working: Working, series: [Series], layer: Layer, sample
   require series.size > 0
     and units.is_ordinary(rows, series[0].values.size)
     and 0 <= sample < series[0].values.size
-  require -60 <= working.exponent <= 46
+  require bounds.is_ordinary_exponent(working.exponent)
     and units.is_rounding_of(working.singles, rows, working.exponent)
   require layer.has_series_below(series.size)
     and folding.is_sum_of_series(layer, working.singles, series[0].values.size)

@@ -2,12 +2,14 @@
 //
 // The prover follows rounding only through floats under 1e60, so most of these stop at 2^96.
 
-const limit = 96
+import ./bounds { greatest_power, greatest_value, least_peak, least_power }
+
+const limit = 96  // least_power and greatest_power have to change with this.
 
 pub spec fn two_to(n: Int) -> F64 {
   opaque
 
-  claim 1e-29 <= result <= 1e29
+  claim least_power <= result <= greatest_power
 
   if -limit <= n <= limit { power(n) } else { 1.0 }
 }
@@ -34,8 +36,9 @@ pub proof fn powers_add(a: Int, b: Int) {
   prove all_powers_add()
 }
 
+// This range holds an ordinary chart's highest value, and its canvas's height.
 pub proof fn frexp_brackets(x: F64) {
-  require 1e-9 <= x <= 1e18
+  require least_peak <= x <= greatest_value
 
   spec exponent = x.frexp().1
 

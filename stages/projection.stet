@@ -2,6 +2,10 @@
 
 part proofs/projection
 
+import ./bounds {
+  greatest_power, is_ordinary_exponent, is_ordinary_height, least_power, least_scale, least_span,
+  most_series,
+}
 import ./geometry { Extent, Outline, runs_across }
 import ./powers { two_to }
 import ./stack { is_stacked }
@@ -54,7 +58,7 @@ pub fn Projection.at_scale(self, scale: F64, exponent: Exponent, roundings: Size
 
   spec rate = two_to(-exponent)
 
-  claim if @is_ordinary(exponent) and is_ordinary_scale(scale) and result is some(view) {
+  claim if @is_ordinary(exponent) and scale >= least_scale and result is some(view) {
     view.is_scale(scale, rate)
       or (identical(view, self) and is_just_over(scale, @exact_scale(rate)))
   }
@@ -173,12 +177,8 @@ pub spec fn Projection.is_reached_by(self, edges: [List<Int>]) -> Bool {
 
 // The sizes for which rounding errors are bounded by proof.
 pub spec fn Projection.is_ordinary(self, exponent: Exponent) -> Bool {
-  is_ordinary_height(@height) and @span >= 536_000_000 and -60 <= exponent <= 46
+  is_ordinary_height(@height) and @span >= least_span and is_ordinary_exponent(exponent)
 }
-
-pub spec fn is_ordinary_height(height: F64) -> Bool { 1e-9 <= height <= 1e9 }
-
-pub spec fn is_ordinary_scale(scale: F64) -> Bool { scale >= 1e-24 }
 
 // The scale is the height of one unit, times the rate of units for a value of 1.
 pub spec fn Projection.is_scale(self, scale: F64, rate: F64) -> Bool {

@@ -2,11 +2,15 @@
 
 part proofs/units
 
+import ./bounds {
+  greatest_power, greatest_value, is_ordinary_exponent, least_peak, least_power, least_span,
+  most_series,
+}
 import ./layers { Layer, total_at }
 import ./powers { two_to }
 
 // The greatest total at any sample comes to just under 2^30 units, at most. That's far finer than
-// any screen, and keeps a step's sum of weight * slope inside an Int.
+// any screen, and keeps a step's sum of weight * slope inside an Int. bounds.stet depends on it.
 const total_bits = 30
 
 // One unit is 2 to this power, which leaves counts, halves and quarters exact. It's the sum of two
@@ -15,7 +19,7 @@ pub type Exponent = Int where -2300 <= it <= 2300
 
 pub fn exponent_for(rows: [List<F64>], samples: Size) -> Exponent {
   claim if is_ordinary(rows, samples) {
-    -60 <= result <= 46 and is_fine_enough(rows, samples, result)
+    is_ordinary_exponent(result) and is_fine_enough(rows, samples, result)
   }
 
   // The values are brought below 1 before they're added, since their plain sum could overflow.
@@ -28,7 +32,7 @@ pub fn exponent_for(rows: [List<F64>], samples: Size) -> Exponent {
 }
 
 fn highest_value(rows: [List<F64>]) -> F64 {
-  claim if are_within(rows, 1e18) { is_highest(result, rows) }
+  claim if are_within(rows, greatest_value) { is_highest(result, rows) }
 
   var highest = 0.0
   for row in rows {
@@ -107,11 +111,11 @@ spec fn is_too_small(value: F64, exponent: Exponent) -> Bool {
 
 // The data for which rounding errors are bounded by proof. Other data is drawn too.
 pub spec fn is_ordinary(rows: [List<F64>], samples: Int) -> Bool {
-  rows.size <= 10_000
+  rows.size <= most_series
     and (every row in rows { row.size == samples })
-    and are_within(rows, 1e18)
+    and are_within(rows, greatest_value)
     and any row in rows {
-      any value in row { value >= 1e-9 }
+      any value in row { value >= least_peak }
     }
 }
 
@@ -129,7 +133,7 @@ pub spec fn is_fine_enough(rows: [List<F64>], samples: Int, exponent: Exponent) 
 spec fn fills(rows: [List<F64>], sample: Int, exponent: Exponent) -> Bool {
   every rounded: Rounded {
     if is_rounding_of(rounded.layers, rows, exponent) {
-      total_at(rounded.layers, sample) >= 536_000_000
+      total_at(rounded.layers, sample) >= least_span
     }
   }
 }

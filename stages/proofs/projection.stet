@@ -59,9 +59,10 @@ proof fn scale_is_close(view: Projection, exponent: Exponent) {
 }
 
 proof fn regroups(view: Projection, a: F64, b: F64) {
-  require is_ordinary_height(view.height) and view.span >= 536_000_000
+  require is_ordinary_height(view.height) and view.span >= least_span
   require identical(view.length, view.height)
-  require 1e-29 <= a <= 1e29 and 1e-29 <= b <= 1e29 and 1e-29 <= a * b <= 1e29
+  require least_power <= a <= greatest_power and least_power <= b <= greatest_power
+  require least_power <= a * b <= greatest_power
   require 0.49 <= view.height * a <= 1.01
 
   claim view.is_scale(view.height * a / F64(view.span) * b, a * b)
@@ -70,7 +71,7 @@ proof fn regroups(view: Projection, a: F64, b: F64) {
 // Comparing the heights of a unit, as `at_scale` does, comes to the same as comparing the scales.
 proof fn given_scale_is_close(view: Projection, scale: F64, exponent: Exponent, spare: F64) {
   require view.is_ordinary(exponent) and identical(view.length, view.height)
-  require 0.0 < scale <= F64.max_value() and 1e-9 <= spare <= 1e-6
+  require 0.0 < scale <= F64.max_value() and one_rounding <= spare <= most_rounding
 
   spec (power, rate) = (view.height.frexp().1, two_to(-exponent))
   spec wanted = scale.ldexp(exponent - power)
@@ -82,7 +83,7 @@ proof fn given_scale_is_close(view: Projection, scale: F64, exponent: Exponent, 
   } else if wanted >= filling {
     is_just_over(scale, view.exact_scale(rate))
   } else {
-    not is_ordinary_scale(scale) or smaller.is_scale(scale, rate)
+    scale < least_scale or smaller.is_scale(scale, rate)
   }
 
   spec (down, up, shift) = (two_to(-power), two_to(power), two_to(exponent - power))
@@ -98,7 +99,7 @@ proof fn given_scale_is_close(view: Projection, scale: F64, exponent: Exponent, 
     prove view.exact_scale(rate) <= 1e30
   } else {
     scales_compare(view.height, F64(view.span), scale, spare, shift, rate, down)
-    if wanted < filling and is_ordinary_scale(scale) {
+    if wanted < filling and scale >= least_scale {
       powers.ldexp_multiplies(wanted * F64(view.span), power)
       prove smaller.length == scale * shift * F64(view.span) * up
       powers.powers_add(exponent - power, power)
@@ -117,10 +118,11 @@ proof fn scales_compare(
   rate: F64,
   down: F64,
 ) {
-  require is_ordinary_height(height) and 536_000_000.0 <= span <= 1e19
-  require 0.0 < scale <= 1e30 and 1e-9 <= spare <= 1e-6
-  require 1e-29 <= shift <= 1e29 and 1e-29 <= rate <= 1e29 and shift * rate == down
-  require 1e-29 <= down <= 1e29 and 0.49 <= height * down <= 1.01
+  require is_ordinary_height(height) and F64(least_span) <= span <= 1e19
+  require 0.0 < scale <= 1e30 and one_rounding <= spare <= most_rounding
+  require least_power <= shift <= greatest_power and least_power <= rate <= greatest_power
+  require least_power <= down <= greatest_power and shift * rate == down
+  require 0.49 <= height * down <= 1.01
 
   spec (wanted, filling, exact) = (scale * shift, height * down / span, height / span * rate)
 
@@ -136,8 +138,10 @@ proof fn length_gives_scale(
   unit: F64,
   rate: F64,
 ) {
-  require view.span >= 536_000_000 and view.length == scale * shift * F64(view.span) * up
-  require 1e-24 <= scale <= 1e30 and scale * shift <= 1e-8 and are_factors(shift, up, unit, rate)
+  require view.span >= least_span and view.length == scale * shift * F64(view.span) * up
+  require least_scale <= scale <= 1e30
+    and scale * shift <= 1e-8
+    and are_factors(shift, up, unit, rate)
   claim view.is_scale(scale, rate)
 
   powers_cancel(scale, shift, up, unit, rate)
@@ -148,12 +152,16 @@ proof fn length_gives_scale(
 
 // The first two powers multiply to the unit, and the rate undoes that.
 spec fn are_factors(shift: F64, up: F64, unit: F64, rate: F64) -> Bool {
-  (1e-29 <= shift <= 1e29 and 1e-10 <= up <= 1e10 and shift * up == unit)
-    and (1e-29 <= unit <= 1e29 and 1e-29 <= rate <= 1e29 and unit * rate == 1.0)
+  (least_power <= shift <= greatest_power and 1e-10 <= up <= 1e10 and shift * up == unit)
+    and (least_power <= unit <= greatest_power
+      and least_power <= rate <= greatest_power
+      and unit * rate == 1.0)
 }
 
 proof fn powers_cancel(scale: F64, shift: F64, up: F64, unit: F64, rate: F64) {
-  require 1e-24 <= scale <= 1e30 and scale * shift <= 1e-8 and are_factors(shift, up, unit, rate)
+  require least_scale <= scale <= 1e30
+    and scale * shift <= 1e-8
+    and are_factors(shift, up, unit, rate)
 
   claim (scale * shift * up - scale * unit).abs() <= 2e-15 * (scale * unit)
   claim (scale * unit * rate - scale).abs() <= 2e-15 * scale
@@ -161,7 +169,7 @@ proof fn powers_cancel(scale: F64, shift: F64, up: F64, unit: F64, rate: F64) {
 }
 
 proof fn span_cancels(span: F64, wanted: F64, up: F64) {
-  require 536_000_000.0 <= span <= 1e19 and 1e-54 <= wanted <= 1e-8
+  require F64(least_span) <= span <= 1e19 and 1e-54 <= wanted <= 1e-8
   require 1e-10 <= up <= 1e10 and 1e-54 <= wanted * up
   claim (wanted * span * up / span - wanted * up).abs() <= 2e-15 * (wanted * up)
 }
@@ -169,14 +177,14 @@ proof fn span_cancels(span: F64, wanted: F64, up: F64) {
 proof fn stays_close(near: F64, nearer: F64, exact: F64, rate: F64) {
   require 1e-54 <= exact <= 200.0 and (nearer - exact).abs() <= 2e-15 * exact
   require (near - nearer).abs() <= 2e-15 * nearer
-  require 1e-29 <= rate <= 1e29 and 1e-25 <= exact * rate
+  require least_power <= rate <= greatest_power and 1e-25 <= exact * rate
   claim (near * rate - exact * rate).abs() <= 7e-15 * (exact * rate)
 
   prove (near - exact).abs() <= 5e-15 * exact
 }
 
 proof fn both_are_close(exact: F64, between: F64, scale: F64) {
-  require 1e-24 <= scale <= 1e30 and (between - scale).abs() <= 2e-15 * scale
+  require least_scale <= scale <= 1e30 and (between - scale).abs() <= 2e-15 * scale
   require (exact - between).abs() <= 7e-15 * between
   claim (scale - exact).abs() <= 1e-14 * exact
 }
@@ -192,7 +200,9 @@ pub proof fn thickness_is_close(
   rate: F64,
   scale: F64,
 ) {
-  require is_ordinary_height(view.height) and view.span >= 536_000_000 and 1e-29 <= rate <= 1e29
+  require is_ordinary_height(view.height)
+    and view.span >= least_span
+    and least_power <= rate <= greatest_power
   require view.low <= upper <= lower <= view.low + view.span and view.is_scale(scale, rate)
   require view.is_within()
   require items >= 1 and units.is_close_sum(lower - upper, value, rate, items)
@@ -219,16 +229,18 @@ pub proof fn thickness_is_close(
 }
 
 proof fn sum_is_in_range(count: Int, value: F64, rate: F64, items: Int) {
-  require items >= 1 and 1e-29 <= rate <= 1e29 and units.is_close_sum(count, value, rate, items)
+  require items >= 1
+    and least_power <= rate <= greatest_power
+    and units.is_close_sum(count, value, rate, items)
 
-  claim 1.0 <= F64(items) <= 1e4 and 0.0 <= F64(count) <= 1.1e9 * F64(items)
+  claim 1.0 <= F64(items) <= F64(most_series) and 0.0 <= F64(count) <= 1.1e9 * F64(items)
   claim 0.0 <= value <= 1e23 and 0.0 <= value * rate <= 2e13
 }
 
 proof fn parts_subtract(height: F64, margin: F64, length: F64, less: Int, more: Int, span: Int) {
   require is_ordinary_height(height)
     and 0 <= less <= more <= span
-    and 536_000_000 <= span <= Int.max_value()
+    and least_span <= span <= Int.max_value()
 
   require 0.0 <= margin <= height and 0.0 <= length <= height
 
@@ -240,7 +252,7 @@ proof fn parts_subtract(height: F64, margin: F64, length: F64, less: Int, more: 
 }
 
 proof fn value_on_scale(value: F64, rate: F64, unit: F64, scale: F64) {
-  require 0.0 <= value <= 1e23 and 1e-29 <= rate <= 1e29 and 0.0 <= unit <= 2.0
+  require 0.0 <= value <= 1e23 and least_power <= rate <= greatest_power and 0.0 <= unit <= 2.0
   require 1e-58 <= scale <= 1e30 and (scale - unit * rate).abs() <= 1e-14 * (unit * rate)
   require value * rate <= 2e13
 
@@ -257,7 +269,9 @@ proof fn errors_combine(
   height: F64,
   items: F64,
 ) {
-  require is_ordinary_height(height) and 0.0 <= unit <= 1.87e-9 * height and 1.0 <= items <= 1e4
+  require is_ordinary_height(height)
+    and 0.0 <= unit <= 1.87e-9 * height
+    and 1.0 <= items <= F64(most_series)
   require 0.0 <= count <= 1.1e9 * items
     and 0.0 <= exact <= 2e13
     and (count - exact).abs() <= 0.52 * items

@@ -3,7 +3,7 @@
 part of units
 
 spec fn is_highest(highest: F64, rows: [List<F64>]) -> Bool {
-  0.0 <= highest <= 1e18
+  0.0 <= highest <= greatest_value
     and are_within(rows, highest)
     and (highest == 0.0 or any row in rows {
       any value in row { value == highest }
@@ -32,7 +32,8 @@ proof fn unit_is_fine(rows: [List<F64>], samples: Int, highest: F64, tallest: F6
     is_greatest_total(tallest, rows, samples, -coarse)
   }
 
-  claim -30 <= coarse + fine <= 76 and is_fine_enough(rows, samples, coarse + fine - total_bits)
+  claim is_ordinary_exponent(coarse + fine - total_bits)
+    and is_fine_enough(rows, samples, coarse + fine - total_bits)
 
   powers.frexp_brackets(highest)
   prove every sample in 0..samples { is_small_column(column(rows, sample, -coarse)) } by {
@@ -60,7 +61,7 @@ proof fn unit_is_fine(rows: [List<F64>], samples: Int, highest: F64, tallest: F6
   } by {
     prove every rounded: Rounded {
       if is_rounding_of(rounded.layers, rows, coarse + fine - total_bits) {
-        total_at(rounded.layers, sample) >= 536_000_000
+        total_at(rounded.layers, sample) >= least_span
       }
     } by {
       tallest_fills(rounded.layers, rows, samples, sample, coarse, tallest)
@@ -69,13 +70,13 @@ proof fn unit_is_fine(rows: [List<F64>], samples: Int, highest: F64, tallest: F6
 }
 
 spec fn is_small_column(xs: [F64]) -> Bool {
-  xs.size <= 10_000 and every x in xs { 0.0 <= x <= 1.1 }
+  xs.size <= most_series and every x in xs { 0.0 <= x <= 1.1 }
 }
 
 proof fn column_is_small(rows: [List<F64>], samples: Int, sample: Int, highest: F64) {
   require is_ordinary(rows, samples)
     and is_highest(highest, rows)
-    and highest >= 1e-9
+    and highest >= least_peak
     and 0 <= sample < samples
   claim is_small_column(column(rows, sample, -highest.frexp().1))
 
@@ -88,7 +89,9 @@ proof fn column_is_small(rows: [List<F64>], samples: Int, sample: Int, highest: 
 }
 
 spec fn bounds_its_items(xs: [F64]) -> Bool {
-  xs.size <= 10_000 and 0.0 <= xs.sum() <= 2.0 * F64(xs.size) and every x in xs { x <= xs.sum() }
+  xs.size <= most_series
+    and 0.0 <= xs.sum() <= 2.0 * F64(xs.size)
+    and every x in xs { x <= xs.sum() }
 }
 
 proof fn sum_is_bounded(xs: [F64]) {
@@ -98,6 +101,7 @@ proof fn sum_is_bounded(xs: [F64]) {
   if xs.size > 0 { sum_is_bounded(xs[..xs.size - 1]) }
 }
 
+// The greatest total is about 2^29 units or more, and rounding each series takes little from that.
 proof fn tallest_fills(
   layers: [Layer],
   rows: [List<F64>],
@@ -114,7 +118,7 @@ proof fn tallest_fills(
   require column(rows, sample, -coarse).sum() == tallest
     and is_small_column(column(rows, sample, -coarse))
 
-  claim total_at(layers, sample) >= 536_000_000
+  claim total_at(layers, sample) >= least_span
 
   spec (xs, counts) = (column(rows, sample, -coarse), layers.map(layer => layer.at(sample)))
   spec rate = two_to(total_bits - fine)
@@ -136,7 +140,7 @@ proof fn fills_half_the_bits(tallest: F64) {
 }
 
 proof fn scaled_twice(count: Int, value: F64, first: Int, second: Int) {
-  require -60 <= first <= 29 and 15 <= second <= 31 and 0.0 <= value <= 1e18
+  require -60 <= first <= 29 and 15 <= second <= 31 and 0.0 <= value <= greatest_value
   require is_nearest(count, value, -(first + second)) and value.ldexp(first) <= 1.1
   claim is_close(count, value.ldexp(first), two_to(second))
 
@@ -148,12 +152,14 @@ proof fn scaled_twice(count: Int, value: F64, first: Int, second: Int) {
 // A count of units stands for a value, at so many units for a value of 1.
 pub spec fn is_close(count: Int, value: F64, rate: F64) -> Bool {
   0 <= count <= 1 << total_bits
-    and 0.0 <= value <= 1e18
+    and 0.0 <= value <= greatest_value
     and (F64(count) - value * rate).abs() <= 0.501
 }
 
 pub proof fn errors_add_up(counts: [Int], values: [F64], rate: F64) {
-  require counts.size == values.size and counts.size <= 10_000 and 1e-29 <= rate <= 1e29
+  require counts.size == values.size
+    and counts.size <= most_series
+    and least_power <= rate <= greatest_power
   require every at, count in counts { is_close(count, values[at], rate) }
 
   claim is_close_sum(counts.sum(), values.sum(), rate, counts.size)
@@ -166,14 +172,14 @@ pub proof fn errors_add_up(counts: [Int], values: [F64], rate: F64) {
 }
 
 pub spec fn is_close_sum(count: Int, value: F64, rate: F64, items: Int) -> Bool {
-  0 <= items <= 10_000
+  0 <= items <= most_series
     and 0 <= count <= items << total_bits
     and 0.0 <= value <= 2e18 * F64(items)
     and (F64(count) - value * rate).abs() <= 0.52 * F64(items)
 }
 
 proof fn one_more(count: Int, value: F64, next_count: Int, next_value: F64, rate: F64, items: Int) {
-  require items < 10_000 and 1e-29 <= rate <= 1e29
+  require items < most_series and least_power <= rate <= greatest_power
   require is_close_sum(count, value, rate, items) and is_close(next_count, next_value, rate)
   claim is_close_sum(count + next_count, value + next_value, rate, items + 1)
 }
