@@ -43,6 +43,7 @@ proof fn parts_keep_order(length: F64, less: Int, more: Int, whole: Int) {
   prove F64(0) / F64(whole) == 0.0
 }
 
+// What `filling_scale` works out is the exact scale, but for rounding.
 proof fn scale_is_close(view: Projection, exponent: Exponent) {
   require view.is_ordinary(exponent) and identical(view.length, view.height)
 
@@ -58,6 +59,8 @@ proof fn scale_is_close(view: Projection, exponent: Exponent) {
   regroups(view, two_to(-power), two_to(power - exponent))
 }
 
+// This is the arithmetic of `scale_is_close`. Multiplying by one power of two before the division
+// and by another after it comes to nearly the same as multiplying by their product.
 proof fn regroups(view: Projection, a: F64, b: F64) {
   require is_ordinary_height(view.height) and view.span >= least_span
   require identical(view.length, view.height)
@@ -109,6 +112,7 @@ proof fn given_scale_is_close(view: Projection, scale: F64, exponent: Exponent, 
   }
 }
 
+// This is the arithmetic of `given_scale_is_close`, for a scale that fills the canvas or more.
 proof fn scales_compare(
   height: F64,
   span: F64,
@@ -130,6 +134,8 @@ proof fn scales_compare(
   claim if filling <= wanted <= filling * (1.0 + spare) { is_just_over(scale, exact) }
 }
 
+// For a smaller scale, the length that `at_scale` works out gives that scale back. The proof is in
+// four lemmas so that each is easy enough for a program that imports the package to prove again.
 proof fn length_gives_scale(
   view: Projection,
   scale: F64,
@@ -158,6 +164,7 @@ spec fn are_factors(shift: F64, up: F64, unit: F64, rate: F64) -> Bool {
       and unit * rate == 1.0)
 }
 
+// Multiplying the scale by the powers of two, and then undoing that, loses only rounding.
 proof fn powers_cancel(scale: F64, shift: F64, up: F64, unit: F64, rate: F64) {
   require least_scale <= scale <= 1e30
     and scale * shift <= 1e-8
@@ -168,12 +175,15 @@ proof fn powers_cancel(scale: F64, shift: F64, up: F64, unit: F64, rate: F64) {
   claim 1e-54 <= scale * shift and 5e-54 <= scale * unit <= 200.0
 }
 
+// Multiplying a unit's height by the span, and then dividing by it, loses only rounding.
 proof fn span_cancels(span: F64, wanted: F64, up: F64) {
   require F64(least_span) <= span <= 1e19 and 1e-54 <= wanted <= 1e-8
   require 1e-10 <= up <= 1e10 and 1e-54 <= wanted * up
   claim (wanted * span * up / span - wanted * up).abs() <= 2e-15 * (wanted * up)
 }
 
+// Adds up the errors that the last two lemmas leave in a unit's height. They're still small once
+// the rate turns that height into a scale.
 proof fn stays_close(near: F64, nearer: F64, exact: F64, rate: F64) {
   require 1e-54 <= exact <= 200.0 and (nearer - exact).abs() <= 2e-15 * exact
   require (near - nearer).abs() <= 2e-15 * nearer
@@ -183,6 +193,7 @@ proof fn stays_close(near: F64, nearer: F64, exact: F64, rate: F64) {
   prove (near - exact).abs() <= 5e-15 * exact
 }
 
+// The view's exact scale and the given one are both close to a third number, and so to each other.
 proof fn both_are_close(exact: F64, between: F64, scale: F64) {
   require least_scale <= scale <= 1e30 and (between - scale).abs() <= 2e-15 * scale
   require (exact - between).abs() <= 7e-15 * between
@@ -237,6 +248,8 @@ proof fn sum_is_in_range(count: Int, value: F64, rate: F64, items: Int) {
   claim 0.0 <= value <= 1e23 and 0.0 <= value * rate <= 2e13
 }
 
+// Two positions are drawn as far apart as the units between them are high. One unit is at most
+// 1 / least_span of the height, which is under 1.87e-9.
 proof fn parts_subtract(height: F64, margin: F64, length: F64, less: Int, more: Int, span: Int) {
   require is_ordinary_height(height)
     and 0 <= less <= more <= span
@@ -251,6 +264,7 @@ proof fn parts_subtract(height: F64, margin: F64, length: F64, less: Int, more: 
   claim 0.0 <= length / F64(span) <= 1.87e-9 * height
 }
 
+// A value times the scale is nearly its exact number of units times a unit's height.
 proof fn value_on_scale(value: F64, rate: F64, unit: F64, scale: F64) {
   require 0.0 <= value <= 1e23 and least_power <= rate <= greatest_power and 0.0 <= unit <= 2.0
   require 1e-58 <= scale <= 1e30 and (scale - unit * rate).abs() <= 1e-14 * (unit * rate)
