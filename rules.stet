@@ -2,6 +2,12 @@
 
 part of streamgraph
 
+spec fn rows_of(series: [Series]) -> [List<F64>] { series.map(one => one.values) }
+
+spec fn samples_of(series: [Series]) -> Int {
+  if series.size > 0 { series[0].values.size } else { 0 }
+}
+
 spec fn can_be_drawn(series: [Series], canvas: Extent, options: Options) -> Bool {
   are_drawable(series)
     and (canvas.width.is_finite() and canvas.width >= F64.smallest_normal())
@@ -35,7 +41,7 @@ spec fn is_drawable_label(label: Extent?) -> Bool {
 // The input for which rounding errors are bounded by proof. Its limits are in stages/bounds.stet.
 spec fn is_ordinary(series: [Series], canvas: Extent) -> Bool {
   series.size > 0
-    and units.is_ordinary(series.map(one => one.values), series[0].values.size)
+    and units.is_ordinary(rows_of(series), samples_of(series))
     and bounds.is_ordinary_height(canvas.height)
 }
 
@@ -85,9 +91,7 @@ spec fn value_at(series: [Series], at: Int, sample: Int) -> F64 {
 // No series in a shared band has a higher peak than one that has its own band.
 spec fn folds_the_thinnest(bands: [Band], series: [Series]) -> Bool {
   every shared in bands {
-    every own in bands {
-      folding.is_fair(shared.series, own.series, series.map(one => one.values))
-    }
+    every own in bands { folding.is_fair(shared.series, own.series, rows_of(series)) }
   }
 }
 
@@ -207,10 +211,13 @@ spec fn Working.is_made_from(self, rows: [List<F64>], samples: Int) -> Bool {
 spec fn Working.is_drawn_as(self, bands: [Band], steps: Int) -> Bool {
   stack.is_stack_of(@edges, @drawn, steps)
     and @view.covers(@edges)
-    and bands.size == @drawn.size
-    and every k, band in bands {
-      band.series == @drawn[k].series and @view.draws(band.outline, @edges[k], @edges[k + 1])
-    }
+    and match_layers(bands, @drawn)
+    and every k, band in bands { @view.draws(band.outline, @edges[k], @edges[k + 1]) }
+}
+
+// There's a band for each layer, in the same order and with the same series.
+spec fn match_layers(bands: [Band], layers: [Layer]) -> Bool {
+  bands.size == layers.size and every k, band in bands { band.series == layers[k].series }
 }
 
 // The drawn layers wobble no more than the same ones in the caller's order, and no swap of two
@@ -230,7 +237,7 @@ spec fn Working.is_reported_in(self, layout: Layout, yardstick: Yardstick, steps
 spec fn Working.explains(self, layout: Layout, series: [Series]) -> Bool {
   first = series.first() else return false
   steps = first.values.size - 1
-  @is_made_from(series.map(one => one.values), steps + 1)
+  @is_made_from(rows_of(series), steps + 1)
     and @is_drawn_as(layout.bands, steps)
     and @is_improvement(steps)
     and any yardstick: Yardstick { @is_reported_in(layout, yardstick, steps) }
@@ -239,7 +246,7 @@ spec fn Working.explains(self, layout: Layout, series: [Series]) -> Bool {
 // The bands are drawn in its unit, of which an ordinary stream is over 500 million thick.
 spec fn Working.has_unit_of(self, bands: [Band], series: [Series]) -> Bool {
   first = series.first() else return false
-  (rows, samples) = (series.map(one => one.values), first.values.size)
+  (rows, samples) = (rows_of(series), first.values.size)
   @is_made_from(rows, samples)
     and @is_drawn_as(bands, samples - 1)
     and if units.is_ordinary(rows, samples) {
@@ -254,7 +261,7 @@ spec fn Working.has_unit_of(self, bands: [Band], series: [Series]) -> Bool {
 spec fn Working.is_tight_stack_of(self, series: [Series], canvas: Extent) -> Bool {
   first = series.first() else return false
   steps = first.values.size - 1
-  @is_made_from(series.map(one => one.values), steps + 1)
+  @is_made_from(rows_of(series), steps + 1)
     and @is_improvement(steps)
     and stack.is_stack_of(@edges, @drawn, steps)
     and (@view.covers(@edges) and @view.is_reached_by(@edges))

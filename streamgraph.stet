@@ -2,7 +2,7 @@
 
 pub module
 
-part rules, proofs/empty, proofs/thickness, proofs/thinnest
+part rules, proofs/canvas, proofs/empty, proofs/thickness, proofs/thinnest
 
 import ./stages/anchors
 import ./stages/bounds

@@ -38,7 +38,7 @@ proof fn empty_bands_are_last(
   series: [Series],
   exponent: units.Exponent,
 ) {
-  require bands.size == layers.size and every k, band in bands { band.series == layers[k].series }
+  require match_layers(bands, layers)
   require order.has_empty_last(layers) and are_empty_just_if_blank(layers, series, exponent)
 
   claim has_empty_last(bands, series, exponent)
@@ -51,7 +51,7 @@ proof fn none_is_hidden(
   series: [Series],
   exponent: units.Exponent,
 ) {
-  require bands.size == layers.size and every k, band in bands { band.series == layers[k].series }
+  require match_layers(bands, layers)
   require singles.size == series.size
     and every at, single in singles { single.is_empty_spec() == is_blank(series, at, exponent) }
   require every layer in layers { not folding.hides_one_among_blanks(layer.series, singles) }

@@ -23,41 +23,6 @@ proof fn edge_is_total(edges: [List<Int>], layers: [Layer], steps: Int, k: Int, 
   if k > 0 { edge_is_total(edges, layers, steps, k - 1, sample) }
 }
 
-proof fn bands_fill_height(working: Working, bands: [Band], steps: Int, canvas: Extent) {
-  require working.is_drawn_as(bands, steps) and working.view.is_reached_by(working.edges)
-  require bands.size > 0 and working.view.span > 0
-  require is_usable_length(canvas.height) and identical(working.view.height, canvas.height)
-  require identical(working.view.length, canvas.height)
-
-  claim fills_height(bands, canvas)
-
-  projection.ends_are_exact(working.view)
-}
-
-proof fn bands_are_centered(working: Working, bands: [Band], steps: Int, canvas: Extent) {
-  require working.is_drawn_as(bands, steps) and working.view.is_reached_by(working.edges)
-  require bands.size > 0 and working.view.span > 0 and working.view.is_within()
-  require bounds.is_ordinary_height(canvas.height) and identical(working.view.height, canvas.height)
-
-  claim is_centered(bands, canvas)
-
-  spec view = working.view
-  projection.margins_are_equal(view)
-  prove every sample, y in bands[0].outline.top { view.y_for(view.low) <= y } by {
-    projection.is_between_ends(view, working.edges[0][sample])
-  }
-
-  prove every sample, y in bands[bands.size - 1].outline.bottom {
-    y <= view.y_for(view.low + view.span)
-  } by {
-    projection.is_between_ends(view, working.edges[bands.size][sample])
-  }
-
-  // So these two are the stream's highest and lowest points.
-  prove is_least(view.y_for(view.low), bands[0].outline.top)
-    and is_greatest(view.y_for(view.low + view.span), bands[bands.size - 1].outline.bottom)
-}
-
 proof fn bands_are_to_scale(
   working: Working,
   bands: [Band],
@@ -66,8 +31,8 @@ proof fn bands_are_to_scale(
   canvas: Extent,
 ) {
   require is_ordinary(series, canvas) and identical(working.view.height, canvas.height)
-  require working.is_made_from(series.map(one => one.values), series[0].values.size)
-  require working.is_drawn_as(bands, series[0].values.size - 1)
+  require working.is_made_from(rows_of(series), samples_of(series))
+  require working.is_drawn_as(bands, samples_of(series) - 1)
   require working.view.is_ordinary(working.exponent) and working.view.is_within()
   require working.view.is_scale(scale, powers.two_to(-working.exponent))
 
@@ -75,7 +40,7 @@ proof fn bands_are_to_scale(
 
   spec rate = powers.two_to(-working.exponent)
   prove every k, band in bands {
-    every sample in 0..series[0].values.size { is_to_scale_at(band, series, scale, canvas, sample) }
+    every sample in 0..samples_of(series) { is_to_scale_at(band, series, scale, canvas, sample) }
   } by {
     spec (upper, lower) = (working.edges[k][sample], working.edges[k + 1][sample])
     layer_is_close(working, series, working.drawn[k], sample)
@@ -95,8 +60,8 @@ proof fn bands_only_just_fit(working: Working, layout: Layout, series: [Series],
   spec filling = working.view.exact_scale(powers.two_to(-working.exponent))
 
   require is_ordinary(series, canvas) and identical(working.view.height, canvas.height)
-  require working.is_made_from(series.map(one => one.values), series[0].values.size)
-  require working.is_drawn_as(layout.bands, series[0].values.size - 1)
+  require working.is_made_from(rows_of(series), samples_of(series))
+  require working.is_drawn_as(layout.bands, samples_of(series) - 1)
   require working.view.is_ordinary(working.exponent) and working.view.is_within()
   require fills_height(layout.bands, canvas) and projection.is_just_over(layout.scale, filling)
 
@@ -106,15 +71,15 @@ proof fn bands_only_just_fit(working: Working, layout: Layout, series: [Series],
 }
 
 proof fn layer_is_close(working: Working, series: [Series], layer: Layer, sample: Int) {
-  spec rows = series.map(one => one.values)
+  spec rows = rows_of(series)
 
   require series.size > 0
-    and units.is_ordinary(rows, series[0].values.size)
-    and 0 <= sample < series[0].values.size
+    and units.is_ordinary(rows, samples_of(series))
+    and 0 <= sample < samples_of(series)
   require bounds.is_ordinary_exponent(working.exponent)
     and units.is_rounding_of(working.singles, rows, working.exponent)
   require layer.has_series_below(series.size)
-    and folding.is_sum_of_series(layer, working.singles, series[0].values.size)
+    and folding.is_sum_of_series(layer, working.singles, samples_of(series))
 
   spec rate = powers.two_to(-working.exponent)
 

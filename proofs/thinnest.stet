@@ -3,9 +3,9 @@
 part of streamgraph
 
 proof fn thinnest_are_folded(bands: [Band], layers: [Layer], series: [Series]) {
-  spec rows = series.map(one => one.values)
+  spec rows = rows_of(series)
 
-  require bands.size == layers.size and every k, band in bands { band.series == layers[k].series }
+  require match_layers(bands, layers)
   require every shared in layers {
     every own in layers { folding.is_fair(shared.series, own.series, rows) }
   }
