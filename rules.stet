@@ -188,88 +188,89 @@ spec fn given_for(band: Band, series: [Series], options: Options) -> (Str, Sizes
   (own.name, Sizes { label: own.label, more_shapes: own.more_shapes, short_forms: own.short_forms })
 }
 
-// What a layout is drawn from, in whole units.
+// What each of lay_out's stages makes, in whole units. The claims say that there is such a working,
+// and that it either explains the layout or is too tall to draw.
 spec data Working {
-  exponent: units.Exponent,
-  singles: List<Layer>,
-  given: List<Layer>,
-  drawn: List<Layer>,
+  exponent: units.Exponent,  // A unit is 2 to this power.
+  singles: List<Layer>,      // A layer for each series.
+  given: List<Layer>,        // Those after folding.
+  ordered: List<Layer>,      // Those after ordering.
   edges: List<List<Int>>,
   view: Projection,
 }
 
-// Each layer is as thick as its series' values together, each of them to the nearest unit.
-spec fn Working.is_made_from(self, rows: [List<F64>], samples: Int) -> Bool {
+spec fn Working.explains(self, layout: Layout, series: [Series]) -> Bool {
+  @is_stream_of(series)
+    and @is_drawn_as(layout.bands)
+    and any yardstick: Yardstick { @is_reported_in(layout, yardstick, samples_of(series) - 1) }
+}
+
+// The view stretches the stream over the canvas's whole height, and the scale is larger than that.
+spec fn Working.is_too_tall_at(self, scale: F64, series: [Series], canvas: Extent) -> Bool {
+  @is_stream_of(series)
+    and identical(@view.length, canvas.height)
+    and @view.is_ordinary(@exponent)
+    and scale > @view.exact_scale(@rate())
+}
+
+// The series have been rounded, folded, ordered and stacked by the rules. This holds at any scale.
+spec fn Working.is_stream_of(self, series: [Series]) -> Bool {
+  samples = samples_of(series)
+  series.size > 0
+    and @is_rounded_from(rows_of(series), samples)
+    and @is_folded(samples)
+    and @is_ordered(samples - 1)
+    and @is_stacked(samples - 1)
+}
+
+// Each value is rounded to the nearest unit, of which an ordinary stream is over 500 million thick.
+spec fn Working.is_rounded_from(self, rows: [List<F64>], samples: Int) -> Bool {
   units.is_rounding_of(@singles, rows, @exponent)
-    and (every sample in 0..samples { total_at(@drawn, sample) == total_at(@singles, sample) })
-    and every layer in @drawn {
-      layer.has_series_below(rows.size) and folding.is_sum_of_series(layer, @singles, samples)
+    and (not units.is_ordinary(rows, samples) or units.is_fine_enough(rows, samples, @exponent))
+}
+
+// Each layer is as thick as its series are together, and no thickness is lost.
+spec fn Working.is_folded(self, samples: Int) -> Bool {
+  (every sample in 0..samples { total_at(@ordered, sample) == total_at(@singles, sample) })
+    and every layer in @ordered {
+      layer.has_series_below(@singles.size) and folding.is_sum_of_series(layer, @singles, samples)
     }
 }
 
-// The bands are the drawn layers, in their order, on the baseline that wobbles least.
-spec fn Working.is_drawn_as(self, bands: [Band], steps: Int) -> Bool {
-  stack.is_stack_of(@edges, @drawn, steps)
+// The layers wobble no more than the same ones in the caller's order, and no swap of two neighbors
+// would help.
+spec fn Working.is_ordered(self, steps: Int) -> Bool {
+  is_permutation(@ordered, @given)
+    and folding.is_in_given_order(@given)
+    and wobble_of(@ordered, steps) <= wobble_of(@given, steps)
+    and order.is_settled(@ordered, steps)
+}
+
+// The layers lie on the baseline that wobbles least, and the view runs from their highest point to
+// their lowest.
+spec fn Working.is_stacked(self, steps: Int) -> Bool {
+  stack.is_stack_of(@edges, @ordered, steps)
     and @view.covers(@edges)
-    and match_layers(bands, @drawn)
+    and @view.is_reached_by(@edges)
+}
+
+// Each band is its layer, with the two edges where the view puts them.
+spec fn Working.is_drawn_as(self, bands: [Band]) -> Bool {
+  match_layers(bands, @ordered)
+    and @edges.size == bands.size + 1
     and every k, band in bands { @view.draws(band.outline, @edges[k], @edges[k + 1]) }
 }
+
+// The two wobbles that are reported are those of its two orders.
+spec fn Working.is_reported_in(self, layout: Layout, yardstick: Yardstick, steps: Int) -> Bool {
+  identical(layout.wobble, yardstick.movement_for(wobble_of(@ordered, steps)))
+    and identical(layout.wobble_as_given, yardstick.movement_for(wobble_of(@given, steps)))
+}
+
+// How many units a value of 1 comes to.
+spec fn Working.rate(self) -> F64 { powers.two_to(-@exponent) }
 
 // There's a band for each layer, in the same order and with the same series.
 spec fn match_layers(bands: [Band], layers: [Layer]) -> Bool {
   bands.size == layers.size and every k, band in bands { band.series == layers[k].series }
-}
-
-// The drawn layers wobble no more than the same ones in the caller's order, and no swap of two
-// neighbors would help.
-spec fn Working.is_improvement(self, steps: Int) -> Bool {
-  is_permutation(@drawn, @given)
-    and folding.is_in_given_order(@given)
-    and wobble_of(@drawn, steps) <= wobble_of(@given, steps)
-    and order.is_settled(@drawn, steps)
-}
-
-spec fn Working.is_reported_in(self, layout: Layout, yardstick: Yardstick, steps: Int) -> Bool {
-  identical(layout.wobble, yardstick.movement_for(wobble_of(@drawn, steps)))
-    and identical(layout.wobble_as_given, yardstick.movement_for(wobble_of(@given, steps)))
-}
-
-spec fn Working.explains(self, layout: Layout, series: [Series]) -> Bool {
-  first = series.first() else return false
-  steps = first.values.size - 1
-  @is_made_from(rows_of(series), steps + 1)
-    and @is_drawn_as(layout.bands, steps)
-    and @is_improvement(steps)
-    and any yardstick: Yardstick { @is_reported_in(layout, yardstick, steps) }
-}
-
-// The bands are drawn in its unit, of which an ordinary stream is over 500 million thick.
-spec fn Working.has_unit_of(self, bands: [Band], series: [Series]) -> Bool {
-  first = series.first() else return false
-  (rows, samples) = (rows_of(series), first.values.size)
-  @is_made_from(rows, samples)
-    and @is_drawn_as(bands, samples - 1)
-    and if units.is_ordinary(rows, samples) {
-      units.is_fine_enough(rows, samples, @exponent)
-    } else {
-      true
-    }
-}
-
-// The series are stacked in an improved order, and the view stretches just that stack over the
-// canvas's height.
-spec fn Working.is_tight_stack_of(self, series: [Series], canvas: Extent) -> Bool {
-  first = series.first() else return false
-  steps = first.values.size - 1
-  @is_made_from(rows_of(series), steps + 1)
-    and @is_improvement(steps)
-    and stack.is_stack_of(@edges, @drawn, steps)
-    and (@view.covers(@edges) and @view.is_reached_by(@edges))
-    and identical(@view.length, canvas.height)
-}
-
-spec fn Working.is_too_tall_at(self, scale: F64, series: [Series], canvas: Extent) -> Bool {
-  @is_tight_stack_of(series, canvas)
-    and @view.is_ordinary(@exponent)
-    and scale > @view.exact_scale(powers.two_to(-@exponent))
 }

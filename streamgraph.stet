@@ -170,7 +170,7 @@ pub fn lay_out(series: [Series], canvas: Extent, options: Options = Options {}) 
   // from trading places. Nor do blank series cost another its band, unless there's none to spare.
   claim if succeeds {
     any working: Working {
-      working.has_unit_of(result.bands, series)
+      working.explains(result, series)
         and has_empty_last(result.bands, series, working.exponent)
         and (options.max_bands == result.bands.size or every band in result.bands {
           not hides_one_among_blanks(band.series, series, working.exponent)
@@ -237,11 +237,9 @@ pub fn lay_out(series: [Series], canvas: Extent, options: Options = Options {}) 
 
   edges = stack.edges_of(ordered, samples - 1)
   full = Projection.filling(edges, canvas.height)
-  spec stacked = Working { exponent, singles, given, drawn: ordered, edges, view: full }
-  prove stacked.is_made_from(rows, samples)
-  proof if is_ordinary(series, canvas) { span_is_fine(stacked, rows, samples) }
-  prove stacked.is_improvement(samples - 1)
-  prove stacked.is_tight_stack_of(series, canvas)
+  spec stacked = Working { exponent, singles, given, ordered, edges, view: full }
+  prove stacked.is_stream_of(series)
+  proof if is_ordinary(series, canvas) { span_is_fine(stacked, series) }
   (view, scale) = if options.scale is some(wanted) {
     // The baseline is rounded at each sample, and so is each series that isn't all zeros.
     roundings = samples + rows.count(row => row.any(value => value != 0.0))
@@ -251,7 +249,7 @@ pub fn lay_out(series: [Series], canvas: Extent, options: Options = Options {}) 
   }
 
   spec working = Working { ..stacked, view }
-  prove working.is_made_from(rows, samples)
+  prove working.is_stream_of(series)
   outlines = view.outlines(edges, canvas.width)
 
   var bands = List<Band>()
@@ -282,8 +280,7 @@ pub fn lay_out(series: [Series], canvas: Extent, options: Options = Options {}) 
   }
 
   prove holders(ordered, 0) == 1
-  prove working.is_drawn_as(layout.bands, samples - 1)
-  prove working.is_improvement(samples - 1)
+  prove working.is_drawn_as(layout.bands)
   prove working.is_reported_in(layout, yardstick, samples - 1)
   prove working.explains(layout, series)
   proof if is_ordinary(series, canvas) {

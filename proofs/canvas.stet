@@ -3,7 +3,7 @@
 part of streamgraph
 
 proof fn bands_fill_height(working: Working, bands: [Band], steps: Int, canvas: Extent) {
-  require working.is_drawn_as(bands, steps) and working.view.is_reached_by(working.edges)
+  require working.is_stacked(steps) and working.is_drawn_as(bands)
   require bands.size > 0 and working.view.span > 0
   require is_usable_length(canvas.height) and identical(working.view.height, canvas.height)
   require identical(working.view.length, canvas.height)
@@ -14,7 +14,7 @@ proof fn bands_fill_height(working: Working, bands: [Band], steps: Int, canvas: 
 }
 
 proof fn bands_are_centered(working: Working, bands: [Band], steps: Int, canvas: Extent) {
-  require working.is_drawn_as(bands, steps) and working.view.is_reached_by(working.edges)
+  require working.is_stacked(steps) and working.is_drawn_as(bands)
   require bands.size > 0 and working.view.span > 0 and working.view.is_within()
   require bounds.is_ordinary_height(canvas.height) and identical(working.view.height, canvas.height)
 

@@ -3,16 +3,15 @@
 part of streamgraph
 
 // The canvas's height is at least the stream's greatest thickness, so a unit is a tiny part of it.
-proof fn span_is_fine(working: Working, rows: [List<F64>], samples: Int) {
-  require working.is_made_from(rows, samples)
-    and units.is_fine_enough(rows, samples, working.exponent)
-  require stack.is_stack_of(working.edges, working.drawn, samples - 1)
-    and working.view.covers(working.edges)
+proof fn span_is_fine(working: Working, series: [Series]) {
+  spec samples = samples_of(series)
+
+  require working.is_stream_of(series) and units.is_ordinary(rows_of(series), samples)
 
   claim working.view.span >= bounds.least_span
 
   prove every sample in 0..samples { total_at(working.singles, sample) <= working.view.span } by {
-    edge_is_total(working.edges, working.drawn, samples - 1, working.drawn.size, sample)
+    edge_is_total(working.edges, working.ordered, samples - 1, working.ordered.size, sample)
   }
 }
 
@@ -31,19 +30,18 @@ proof fn bands_are_to_scale(
   canvas: Extent,
 ) {
   require is_ordinary(series, canvas) and identical(working.view.height, canvas.height)
-  require working.is_made_from(rows_of(series), samples_of(series))
-  require working.is_drawn_as(bands, samples_of(series) - 1)
+  require working.is_stream_of(series) and working.is_drawn_as(bands)
   require working.view.is_ordinary(working.exponent) and working.view.is_within()
-  require working.view.is_scale(scale, powers.two_to(-working.exponent))
+  require working.view.is_scale(scale, working.rate())
 
   claim every band in bands { is_to_scale(band, series, scale, canvas) }
 
-  spec rate = powers.two_to(-working.exponent)
+  spec rate = working.rate()
   prove every k, band in bands {
     every sample in 0..samples_of(series) { is_to_scale_at(band, series, scale, canvas, sample) }
   } by {
     spec (upper, lower) = (working.edges[k][sample], working.edges[k + 1][sample])
-    layer_is_close(working, series, working.drawn[k], sample)
+    layer_is_close(working, series, working.ordered[k], sample)
     projection.thickness_is_close(
       working.view,
       upper,
@@ -57,11 +55,10 @@ proof fn bands_are_to_scale(
 }
 
 proof fn bands_only_just_fit(working: Working, layout: Layout, series: [Series], canvas: Extent) {
-  spec filling = working.view.exact_scale(powers.two_to(-working.exponent))
+  spec filling = working.view.exact_scale(working.rate())
 
   require is_ordinary(series, canvas) and identical(working.view.height, canvas.height)
-  require working.is_made_from(rows_of(series), samples_of(series))
-  require working.is_drawn_as(layout.bands, samples_of(series) - 1)
+  require working.is_stream_of(series) and working.is_drawn_as(layout.bands)
   require working.view.is_ordinary(working.exponent) and working.view.is_within()
   require fills_height(layout.bands, canvas) and projection.is_just_over(layout.scale, filling)
 
@@ -81,7 +78,7 @@ proof fn layer_is_close(working: Working, series: [Series], layer: Layer, sample
   require layer.has_series_below(series.size)
     and folding.is_sum_of_series(layer, working.singles, samples_of(series))
 
-  spec rate = powers.two_to(-working.exponent)
+  spec rate = working.rate()
 
   claim units.is_close_sum(
     layer.at(sample),
