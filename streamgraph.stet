@@ -16,7 +16,7 @@ import ./stages/powers
 import ./stages/projection { Projection, is_usable_length }
 import ./stages/stack
 import ./stages/units
-import ./stages/wobble { measure, wobble_of }
+import ./stages/wobble { wobble_of }
 
 pub type Extent = geometry.Extent
 pub type Fit = fitting.Fit
@@ -223,55 +223,35 @@ pub fn lay_out(series: [Series], canvas: Extent, options: Options = Options {}) 
   }
 
   check_series(series)
-  if not (is_usable_length(canvas.width) and is_usable_length(canvas.height)) { fail :bad_canvas }
+  check_canvas(canvas)
   check_options(options)
 
   samples = series[0].values.size
+  steps = samples - 1
   rows = series.map(one => one.values)
   exponent = units.exponent_for(rows, samples)
   singles = units.to_layers(rows, exponent)
   max_bands = options.max_bands else series.size
   given = folding.fold(singles, rows, samples, options.thin_share, max_bands)
   proof empty_means_all_blank(given, singles, series, exponent, samples)
-  ordered = order.arrange(given, samples - 1)
+  ordered = order.arrange(given, steps)
 
-  edges = stack.edges_of(ordered, samples - 1)
+  edges = stack.edges_of(ordered, steps)
   full = Projection.filling(edges, canvas.height)
   spec stacked = Working { exponent, singles, given, ordered, edges, view: full }
   prove stacked.is_stream_of(series)
   proof if is_ordinary(series, canvas) { span_is_fine(stacked, series) }
   (view, scale) = if options.scale is some(wanted) {
-    // The baseline is rounded at each sample, and so is each series that isn't all zeros.
-    roundings = samples + rows.count(row => row.any(value => value != 0.0))
-    (full.at_scale(wanted, exponent, roundings) else fail :scale_too_large, wanted)
+    (full.at_scale(wanted, exponent, rows) else fail :scale_too_large, wanted)
   } else {
     (full, full.filling_scale(exponent) else fail :out_of_scale)
   }
 
   spec working = Working { ..stacked, view }
   prove working.is_stream_of(series)
-  outlines = view.outlines(edges, canvas.width)
-
-  var bands = List<Band>()
-  for k, layer in ordered {
-    invariant bands.size == k and every j in 0..k { identical(bands[j].outline, outlines[j]) }
-    invariant every j in 0..k { bands[j].series == ordered[j].series }
-    invariant every at: Int {
-      bands.sum(band => band.series.count_of(at)) == holders(ordered[..k], at)
-    }
-
-    bands.push(band_for(layer.series, outlines[k], series, options))
-  }
-
-  yardstick = Yardstick.of(given, samples - 1)
-  (after, before) = (measure(ordered, samples - 1), measure(given, samples - 1))
-  proof movement.less_wobble_is_less_movement(yardstick, after, before)
-  layout = Layout {
-    bands,
-    scale,
-    wobble: yardstick.typical_movement(after),
-    wobble_as_given: yardstick.typical_movement(before),
-  }
+  bands = bands_for(ordered, view.outlines(edges, canvas.width), series, options)
+  (after, before) = movement.compare(ordered, given, steps)
+  layout = Layout { bands, scale, wobble: after, wobble_as_given: before }
 
   proof thinnest_are_folded(layout.bands, ordered, series)
   proof empty_bands_are_last(layout.bands, ordered, series, exponent)
@@ -281,16 +261,11 @@ pub fn lay_out(series: [Series], canvas: Extent, options: Options = Options {}) 
 
   prove holders(ordered, 0) == 1
   prove working.is_drawn_as(layout.bands)
-  prove working.is_reported_in(layout, yardstick, samples - 1)
   prove working.explains(layout, series)
-  proof if is_ordinary(series, canvas) {
-    bands_are_centered(working, layout.bands, samples - 1, canvas)
-  }
+  proof if is_ordinary(series, canvas) { bands_are_centered(working, layout.bands, steps, canvas) }
 
   proof if is_ordinary(series, canvas) and has_ordinary_scale(options) {
-    if identical(view, full) {
-      bands_fill_height(working, layout.bands, samples - 1, canvas)
-    }
+    if identical(view, full) { bands_fill_height(working, layout.bands, steps, canvas) }
 
     if view.is_scale(scale, powers.two_to(-exponent)) {
       bands_are_to_scale(working, layout.bands, series, scale, canvas)
@@ -300,6 +275,40 @@ pub fn lay_out(series: [Series], canvas: Extent, options: Options = Options {}) 
   }
 
   layout
+}
+
+fn bands_for(
+  layers: [Layer],
+  outlines: [Outline],
+  series: [Series],
+  options: Options,
+) -> List<Band> {
+  proved require 0.0 < options.min_zoom <= 1.0 <= options.max_zoom
+  claim match_layers(result, layers)
+  claim every k, band in result { identical(band.outline, outlines[k]) }
+  claim every at: Int {
+    result.sum(band => band.series.count_of(at)) == holders(layers, at)
+  }
+
+  claim every band in result {
+    (not band.outline.is_well_formed() or has_label_inside(band))
+      and has_no_label_without_thickness(band)
+      and is_named_for(band, series, options)
+      and falls_back_in_turn(band, series, options)
+  }
+
+  var bands = List<Band>()
+  for k, layer in layers {
+    invariant bands.size == k and every j in 0..k { identical(bands[j].outline, outlines[j]) }
+    invariant every j in 0..k { bands[j].series == layers[j].series }
+    invariant every at: Int {
+      bands.sum(band => band.series.count_of(at)) == holders(layers[..k], at)
+    }
+
+    bands.push(band_for(layer.series, outlines[k], series, options))
+  }
+
+  bands
 }
 
 fn band_for(members: [Int], outline: Outline, series: [Series], options: Options) -> Band {
@@ -327,15 +336,6 @@ fn Options.shared_sizes(self) -> Sizes {
   Sizes { label: @shared_label, more_shapes: @shared_more_shapes, short_forms: @shared_short_forms }
 }
 
-fn check_options(options: Options) fails Problem {
-  if not are_label_sizes(options.shared_sizes()) { fail :bad_shared_label }
-  if not (0.0 <= options.thin_share <= 1.0) { fail :bad_thin_share }
-  if options.max_bands is some(limit) and limit < 1 { fail :bad_max_bands }
-  if not (0.0 < options.min_zoom <= 1.0) { fail :bad_min_zoom }
-  if not (1.0 <= options.max_zoom <= F64.max_value()) { fail :bad_max_zoom }
-  if options.scale is some(scale) and not (0.0 < scale <= F64.max_value()) { fail :bad_scale }
-}
-
 fn check_series(series: [Series]) fails Problem {
   claim succeeds == are_drawable(series)
 
@@ -349,6 +349,19 @@ fn check_series(series: [Series]) fails Problem {
 
     if not are_label_sizes(one.sizes()) { fail :bad_label(at) }
   }
+}
+
+fn check_canvas(canvas: Extent) fails Problem {
+  if not (is_usable_length(canvas.width) and is_usable_length(canvas.height)) { fail :bad_canvas }
+}
+
+fn check_options(options: Options) fails Problem {
+  if not are_label_sizes(options.shared_sizes()) { fail :bad_shared_label }
+  if not (0.0 <= options.thin_share <= 1.0) { fail :bad_thin_share }
+  if options.max_bands is some(limit) and limit < 1 { fail :bad_max_bands }
+  if not (0.0 < options.min_zoom <= 1.0) { fail :bad_min_zoom }
+  if not (1.0 <= options.max_zoom <= F64.max_value()) { fail :bad_max_zoom }
+  if options.scale is some(scale) and not (0.0 < scale <= F64.max_value()) { fail :bad_scale }
 }
 
 fn are_label_sizes(sizes: Sizes) -> Bool {

@@ -1,10 +1,26 @@
 // Reports a wobble in terms that don't depend on the unit or the number of samples.
 
 import ./layers { Layer }
+import ./wobble { measure, wobble_of }
 
 // The root is worked out to this many bits after the point, which is about as fine as a float.
 const fraction_bits = 30
 const root_limit = 1 << 62
+
+// Takes the same layers in two orders, and returns the wobble to report for each.
+pub fn compare(ordered: [Layer], given: [Layer], steps: Size) -> (F64, F64) {
+  claim any yardstick: Yardstick {
+    identical(result.0, yardstick.movement_for(wobble_of(ordered, steps)))
+      and identical(result.1, yardstick.movement_for(wobble_of(given, steps)))
+  }
+
+  claim if wobble_of(ordered, steps) <= wobble_of(given, steps) { 0.0 <= result.0 <= result.1 }
+
+  yardstick = Yardstick.of(given, steps)
+  (after, before) = (measure(ordered, steps), measure(given, steps))
+  proof if after <= before { less_wobble_is_less_movement(yardstick, after, before) }
+  (yardstick.typical_movement(after), yardstick.typical_movement(before))
+}
 
 // What a stack's wobble is set against. It's the same for any order of the layers.
 pub data Yardstick {
@@ -12,7 +28,7 @@ pub data Yardstick {
   tallest: Int,  // The greatest total at any sample.
 }
 
-pub fn Yardstick.of(layers: [Layer], steps: Size) -> Yardstick {
+fn Yardstick.of(layers: [Layer], steps: Size) -> Yardstick {
   var weight = 0, tallest = 0
   for sample in 0..=steps {
     total = layers.sum(layer => Int(layer.thickness[sample]))
@@ -25,7 +41,7 @@ pub fn Yardstick.of(layers: [Layer], steps: Size) -> Yardstick {
 
 // The weighted root mean square of how far a layer's middle moves in a step, as a share of the
 // greatest total. It's in whole numbers until the end, so that it provably keeps wobbles in order.
-pub fn Yardstick.typical_movement(self, wobble: i128) -> F64 {
+fn Yardstick.typical_movement(self, wobble: i128) -> F64 {
   claim identical(result, @movement_for(wobble))
 
   if @weight <= 0 or @tallest <= 0 { return 0.0 }
@@ -77,7 +93,7 @@ spec fn root_of(square: Int) -> Int {
   if next * next <= square { next } else { next - 1 }
 }
 
-pub proof fn less_wobble_is_less_movement(yardstick: Yardstick, less: Int, more: Int) {
+proof fn less_wobble_is_less_movement(yardstick: Yardstick, less: Int, more: Int) {
   require 0 <= less <= more
 
   claim 0.0 <= yardstick.movement_for(less) <= yardstick.movement_for(more)

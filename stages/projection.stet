@@ -47,11 +47,10 @@ pub fn Projection.filling_scale(self, exponent: Exponent) -> F64? {
 }
 
 // The same positions at a given scale, where a unit is 2^exponent. It's none if they don't fit.
-// Each of the roundings that led to them may have added half a unit, so if they're too tall by no
-// more than that explains, they fill the canvas.
-pub fn Projection.at_scale(self, scale: F64, exponent: Exponent, roundings: Size) -> Projection? {
+// If they're too tall by no more than rounding these rows explains, they fill the canvas.
+pub fn Projection.at_scale(self, scale: F64, exponent: Exponent, rows: [List<F64>]) -> Projection? {
   proved require is_usable_length(@height) and identical(@length, @height)
-  proved require 0.0 < scale <= F64.max_value() and roundings >= 1
+  proved require 0.0 < scale <= F64.max_value() and rows.size > 0 and rows[0].size > 0
   claim if result is some(view) {
     view.low == @low and view.span == @span and identical(view.height, @height) and view.is_within()
   }
@@ -71,7 +70,7 @@ pub fn Projection.at_scale(self, scale: F64, exponent: Exponent, roundings: Size
   // if the scale is the one that `filling_scale` gives.
   (filling, power) = @filling_unit_height()
   wanted = scale.ldexp(exponent - power)
-  spare = min(F64(roundings) * one_rounding, most_rounding)
+  spare = rounding_allowance(rows)
   proof if @is_ordinary(exponent) { given_scale_is_close(self, scale, exponent, spare) }
   if wanted > filling * (1.0 + spare) { return none }
   if wanted >= filling { return self }
@@ -82,6 +81,13 @@ pub fn Projection.at_scale(self, scale: F64, exponent: Exponent, roundings: Size
   }
 
   view
+}
+
+// The share by which rounding may have made the stream too tall. The baseline is rounded at each
+// sample, and so is each series that isn't all zeros. Each of those may have added half a unit.
+fn rounding_allowance(rows: [List<F64>]) -> F64 {
+  roundings = rows[0].size + rows.count(row => row.any(value => value != 0.0))
+  min(F64(roundings) * one_rounding, most_rounding)
 }
 
 // The height of one unit when the stream fills the canvas, as a number and the power of two to
