@@ -226,51 +226,50 @@ pub fn lay_out(series: [Series], canvas: Extent, options: Options = Options {}) 
   check_canvas(canvas)
   check_options(options)
 
-  samples = series[0].values.size
-  steps = samples - 1
   rows = series.map(one => one.values)
+  samples = rows[0].size
+  steps = samples - 1
+
+  // 1. Round the values to whole units.
   exponent = units.exponent_for(rows, samples)
   singles = units.to_layers(rows, exponent)
+
+  // 2. Fold the thinnest series into a shared band.
   max_bands = options.max_bands else series.size
   given = folding.fold(singles, rows, samples, options.thin_share, max_bands)
-  proof empty_means_all_blank(given, singles, series, exponent, samples)
-  ordered = order.arrange(given, steps)
 
+  // 3. Order the bands, to lower the wobble.
+  ordered = order.arrange(given, steps)
+  (after, before) = movement.compare(ordered, given, steps)
+
+  // 4. Stack them on the baseline that wobbles least.
   edges = stack.edges_of(ordered, steps)
+
+  // 5. Scale the stream to the canvas.
   full = Projection.filling(edges, canvas.height)
   spec stacked = Working { exponent, singles, given, ordered, edges, view: full }
-  prove stacked.is_stream_of(series)
-  proof if is_ordinary(series, canvas) { span_is_fine(stacked, series) }
+  proof span_is_fine(stacked, series)  // So an ordinary stream is only refused if it's too tall.
   (view, scale) = if options.scale is some(wanted) {
     (full.at_scale(wanted, exponent, rows) else fail :scale_too_large, wanted)
   } else {
     (full, full.filling_scale(exponent) else fail :out_of_scale)
   }
 
-  spec working = Working { ..stacked, view }
-  prove working.is_stream_of(series)
-  bands = bands_for(ordered, view.outlines(edges, canvas.width), series, options)
-  (after, before) = movement.compare(ordered, given, steps)
+  outlines = view.outlines(edges, canvas.width)
+
+  // 6. Label the bands that have room.
+  bands = bands_for(ordered, outlines, series, options)
   layout = Layout { bands, scale, wobble: after, wobble_as_given: before }
 
-  proof thinnest_are_folded(layout.bands, ordered, series)
-  proof empty_bands_are_last(layout.bands, ordered, series, exponent)
-  proof if options.max_bands != ordered.size {
-    none_is_hidden(layout.bands, ordered, singles, series, exponent)
-  }
-
-  prove holders(ordered, 0) == 1
-  prove working.is_drawn_as(layout.bands)
-  prove working.explains(layout, series)
-  proof if is_ordinary(series, canvas) { bands_are_centered(working, layout.bands, steps, canvas) }
-
-  proof if is_ordinary(series, canvas) and has_ordinary_scale(options) {
-    if identical(view, full) { bands_fill_height(working, layout.bands, steps, canvas) }
-
-    if view.is_scale(scale, powers.two_to(-exponent)) {
-      bands_are_to_scale(working, layout.bands, series, scale, canvas)
-    } else {
-      bands_only_just_fit(working, layout, series, canvas)
+  // The stages' claims are about layers and units. These carry them over to bands and series.
+  proof {
+    spec working = Working { ..stacked, view }
+    prove working.explains(layout, series)
+    thinnest_are_folded(layout.bands, ordered, series)
+    blank_rules_hold(working, layout.bands, series)
+    if is_ordinary(series, canvas) {
+      bands_fit_canvas(working, layout, series, canvas)
+      scale_is_kept(working, layout, series, canvas)
     }
   }
 

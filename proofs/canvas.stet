@@ -2,25 +2,17 @@
 
 part of streamgraph
 
-proof fn bands_fill_height(working: Working, bands: [Band], steps: Int, canvas: Extent) {
-  require working.is_stacked(steps) and working.is_drawn_as(bands)
-  require bands.size > 0 and working.view.span > 0
-  require is_usable_length(canvas.height) and identical(working.view.height, canvas.height)
-  require identical(working.view.length, canvas.height)
+proof fn bands_fit_canvas(working: Working, layout: Layout, series: [Series], canvas: Extent) {
+  spec (view, bands) = (working.view, layout.bands)
 
-  claim fills_height(bands, canvas)
+  require working.explains(layout, series) and is_ordinary(series, canvas)
+  require view.is_within() and identical(view.height, canvas.height)
 
-  projection.ends_are_exact(working.view)
-}
-
-proof fn bands_are_centered(working: Working, bands: [Band], steps: Int, canvas: Extent) {
-  require working.is_stacked(steps) and working.is_drawn_as(bands)
-  require bands.size > 0 and working.view.span > 0 and working.view.is_within()
-  require bounds.is_ordinary_height(canvas.height) and identical(working.view.height, canvas.height)
-
+  claim if identical(view.length, canvas.height) { fills_height(bands, canvas) }
   claim is_centered(bands, canvas)
 
-  spec view = working.view
+  span_is_fine(working, series)
+  if identical(view.length, canvas.height) { projection.ends_are_exact(view) }
   projection.margins_are_equal(view)
   prove every sample, y in bands[0].outline.top { view.y_for(view.low) <= y } by {
     projection.is_between_ends(view, working.edges[0][sample])

@@ -2,13 +2,15 @@
 
 part of streamgraph
 
-// The canvas's height is at least the stream's greatest thickness, so a unit is a tiny part of it.
+// The view spans the stream's greatest thickness, so a unit is a tiny part of an ordinary one.
 proof fn span_is_fine(working: Working, series: [Series]) {
   spec samples = samples_of(series)
 
-  require working.is_stream_of(series) and units.is_ordinary(rows_of(series), samples)
+  require working.is_stream_of(series)
 
-  claim working.view.span >= bounds.least_span
+  claim if units.is_ordinary(rows_of(series), samples) {
+    working.view.span >= bounds.least_span and working.ordered.size > 0
+  }
 
   prove every sample in 0..samples { total_at(working.singles, sample) <= working.view.span } by {
     edge_is_total(working.edges, working.ordered, samples - 1, working.ordered.size, sample)
@@ -20,6 +22,33 @@ proof fn edge_is_total(edges: [List<Int>], layers: [Layer], steps: Int, k: Int, 
   claim edges[k][sample] - edges[0][sample] == total_at(layers[..k], sample)
 
   if k > 0 { edge_is_total(edges, layers, steps, k - 1, sample) }
+}
+
+// The reported scale is either the view's own, or just over it for a stream that fills the canvas.
+proof fn scale_is_kept(working: Working, layout: Layout, series: [Series], canvas: Extent) {
+  spec view = working.view
+  spec exact = view.exact_scale(working.rate())
+  spec is_tight =
+    identical(view.length, canvas.height) and projection.is_just_over(layout.scale, exact)
+
+  require working.explains(layout, series) and is_ordinary(series, canvas)
+  require view.is_ordinary(working.exponent) and view.is_within()
+  require identical(view.height, canvas.height)
+
+  claim if view.is_scale(layout.scale, working.rate()) {
+    every band in layout.bands { is_to_scale(band, series, layout.scale, canvas) }
+  }
+
+  claim if is_tight { only_just_fits(layout, series, canvas) }
+
+  if view.is_scale(layout.scale, working.rate()) {
+    bands_are_to_scale(working, layout.bands, series, layout.scale, canvas)
+  }
+
+  if is_tight {
+    bands_fit_canvas(working, layout, series, canvas)
+    bands_are_to_scale(working, layout.bands, series, exact, canvas)
+  }
 }
 
 proof fn bands_are_to_scale(
@@ -52,19 +81,6 @@ proof fn bands_are_to_scale(
       scale,
     )
   }
-}
-
-proof fn bands_only_just_fit(working: Working, layout: Layout, series: [Series], canvas: Extent) {
-  spec filling = working.view.exact_scale(working.rate())
-
-  require is_ordinary(series, canvas) and identical(working.view.height, canvas.height)
-  require working.is_stream_of(series) and working.is_drawn_as(layout.bands)
-  require working.view.is_ordinary(working.exponent) and working.view.is_within()
-  require fills_height(layout.bands, canvas) and projection.is_just_over(layout.scale, filling)
-
-  claim only_just_fits(layout, series, canvas)
-
-  bands_are_to_scale(working, layout.bands, series, filling, canvas)
 }
 
 proof fn layer_is_close(working: Working, series: [Series], layer: Layer, sample: Int) {
