@@ -8,6 +8,11 @@ spec fn samples_of(series: [Series]) -> Int {
   if series.size > 0 { series[0].values.size } else { 0 }
 }
 
+// The unit that the values are rounded to is 2 to this power. It decides which series are blank.
+spec fn exponent_of(series: [Series]) -> units.Exponent {
+  units.exponent_of(rows_of(series), samples_of(series))
+}
+
 spec fn can_be_drawn(series: [Series], canvas: Extent, options: Options) -> Bool {
   are_drawable(series)
     and (canvas.width.is_finite() and canvas.width >= F64.smallest_normal())

@@ -118,6 +118,8 @@ Problem is Shown {
 // Stacks the series so that they fill the canvas, or are centered on it at the options' scale.
 pub fn lay_out(series: [Series], canvas: Extent, options: Options = Options {}) -> Layout
     fails Problem {
+  // Refusals.
+
   // What can't be drawn is refused. Nothing else is, unless no float can hold the scale that fills
   // the canvas, or the one that's given is too large.
   claim if not can_be_drawn(series, canvas, options) { fails }
@@ -136,6 +138,8 @@ pub fn lay_out(series: [Series], canvas: Extent, options: Options = Options {}) 
     any working: Working { working.is_too_tall_at(wanted, series, canvas) }
   }
 
+  // Folding.
+
   // Every series is in exactly one band, and the bands hold nothing else.
   claim if succeeds {
     every at: Int {
@@ -149,6 +153,38 @@ pub fn lay_out(series: [Series], canvas: Extent, options: Options = Options {}) 
   // There are never more bands than the caller allows.
   claim if succeeds and options.max_bands is some(limit) { result.bands.size <= limit }
 
+  // A series that isn't blank is never folded with only blank ones, unless max_bands forces it.
+  claim if succeeds and options.max_bands != result.bands.size {
+    every band in result.bands {
+      not hides_one_among_blanks(band.series, series, exponent_of(series))
+    }
+  }
+
+  // Ordering and stacking.
+
+  // The outlines are the series' values in whole units, stacked and stretched by one projection.
+  // That stack wobbles no more than the given order, and those are the two wobbles reported.
+  claim if succeeds {
+    any working: Working {
+      working.exponent == exponent_of(series) and working.explains(result, series)
+    }
+  }
+
+  // Reordering never increases the wobble that's reported.
+  claim if succeeds { 0.0 <= result.wobble <= result.wobble_as_given }
+
+  // Empty bands come after all the others, so they never keep two of those from trading places.
+  claim if succeeds { has_empty_last(result.bands, series, exponent_of(series)) }
+
+  // Neighbors meet exactly.
+  claim if succeeds {
+    every k in 1..result.bands.size {
+      identical(result.bands[k - 1].outline.bottom, result.bands[k].outline.top)
+    }
+  }
+
+  // The scale and the canvas.
+
   // At every sample, each band is as thick as its value on the one scale. A given scale at which
   // the stream fills the canvas is allowed a little more for rounding.
   claim if succeeds and is_ordinary(series, canvas) and has_ordinary_scale(options) {
@@ -158,34 +194,6 @@ pub fn lay_out(series: [Series], canvas: Extent, options: Options = Options {}) 
 
   // A scale that's given is the one that's reported.
   claim if succeeds and options.scale is some(wanted) { result.scale == wanted }
-
-  // Neighbors meet exactly.
-  claim if succeeds {
-    every k in 1..result.bands.size {
-      identical(result.bands[k - 1].outline.bottom, result.bands[k].outline.top)
-    }
-  }
-
-  // Bands of nothing but blank series come after all the others, so they never keep two of those
-  // from trading places. Nor do blank series cost another its band, unless there's none to spare.
-  claim if succeeds {
-    any working: Working {
-      working.explains(result, series)
-        and has_empty_last(result.bands, series, working.exponent)
-        and (options.max_bands == result.bands.size or every band in result.bands {
-          not hides_one_among_blanks(band.series, series, working.exponent)
-        })
-    }
-  }
-
-  // Reordering never increases the wobble that's reported.
-  claim if succeeds { 0.0 <= result.wobble <= result.wobble_as_given }
-
-  // The outlines are the series' values in whole units, stacked and stretched by one projection.
-  // That stack wobbles no more than the given order, and those are the two wobbles reported.
-  claim if succeeds {
-    any working: Working { working.explains(result, series) }
-  }
 
   // Each band runs across the canvas, and stays on it.
   claim if succeeds {
@@ -199,6 +207,8 @@ pub fn lay_out(series: [Series], canvas: Extent, options: Options = Options {}) 
 
   // At any scale, there's as much space above the stream as below it.
   claim if succeeds and is_ordinary(series, canvas) { is_centered(result.bands, canvas) }
+
+  // Labels.
 
   // A label never leaves its band.
   claim if succeeds {

@@ -18,6 +18,7 @@ const total_bits = 30
 pub type Exponent = Int where -2300 <= it <= 2300
 
 pub fn exponent_for(rows: [List<F64>], samples: Size) -> Exponent {
+  claim result == exponent_of(rows, samples)
   claim if is_ordinary(rows, samples) {
     is_ordinary_exponent(result) and is_fine_enough(rows, samples, result)
   }
@@ -32,6 +33,7 @@ pub fn exponent_for(rows: [List<F64>], samples: Size) -> Exponent {
 }
 
 fn highest_value(rows: [List<F64>]) -> F64 {
+  claim identical(result, highest_of(rows))
   claim if are_within(rows, greatest_value) { is_highest(result, rows) }
 
   var highest = 0.0
@@ -44,10 +46,12 @@ fn highest_value(rows: [List<F64>]) -> F64 {
 
 // The greatest total at any sample, with each value multiplied by 2^shift.
 fn greatest_total(rows: [List<F64>], samples: Size, shift: Exponent) -> F64 {
+  claim identical(result, greatest_total_of(rows, samples, shift))
   claim if has_totals(rows, samples, shift) { is_greatest_total(result, rows, samples, shift) }
 
   var tallest = 0.0
   for sample in 0..samples {
+    invariant identical(tallest, greatest_total_of(rows, sample, shift))
     invariant if has_totals(rows, samples, shift) {
       is_greatest_total(tallest, rows, sample, shift)
     }
@@ -87,6 +91,29 @@ fn nearest(units: F64) -> Size {
   claim (result == 0) == (units.round() == 0.0)
 
   units.round().to_int(0, 1 << total_bits) else panic("a value is at most the greatest total")
+}
+
+// The unit's exponent, for claims. It's defined for any input, so that they can all share one unit.
+pub spec fn exponent_of(rows: [List<F64>], samples: Int) -> Exponent {
+  opaque
+
+  coarse = highest_of(rows).frexp().1
+  coarse + greatest_total_of(rows, samples, -coarse).frexp().1 - total_bits
+}
+
+spec fn highest_of(rows: [List<F64>]) -> F64 {
+  last = rows.last() else return 0.0
+  greatest_of(highest_of(rows[..rows.size - 1]), last)
+}
+
+spec fn greatest_of(first: F64, others: [F64]) -> F64 {
+  last = others.last() else return first
+  max(greatest_of(first, others[..others.size - 1]), last)
+}
+
+spec fn greatest_total_of(rows: [List<F64>], samples: Int, shift: Exponent) -> F64 {
+  if samples <= 0 { return 0.0 }
+  max(greatest_total_of(rows, samples - 1, shift), column(rows, samples - 1, shift).sum())
 }
 
 // There's a layer for each row, which holds each of its values to the nearest unit.
