@@ -36,7 +36,7 @@ expect_equal() {
 }
 
 example 1 | release
-expect_equal "$(out/main | sed -n 1p)" "Coffee has 8 corners"
+expect_equal "$(out/main)" "$(awk '/^```/ { on = /^```svg/; next } on' "$package/README.md")"
 
 for number in $(seq 2 "$(grep -c '^```stet' "$package/README.md")"); do
   example "$number" | release
