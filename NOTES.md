@@ -9,8 +9,8 @@ None.
 2. Neighboring bands meet exactly, with no gap and no overlap.
 3. Nothing is drawn outside my canvas.
 4. Each of my series is in exactly one band, even if it's all zeros.
-5. A lone thin series keeps its own band. Nor is a series that isn't blank ever folded with only
-   blank ones, unless `max_bands` forces it.
+5. No series is ever folded alone. One that isn't blank is never folded with only blank ones either,
+   unless `max_bands` forces it.
 6. Reordering never makes my graph wobble more.
 7. An empty band comes after all the others, and never changes how they're drawn, wherever its
    series were in my list. For zeros that's exact. Tiny values may tip how the others are rounded.
@@ -41,7 +41,8 @@ None.
 - Listing my series differently, or changing their unit, can give another order.
 - Rounding can decide a close choice of order, since any gain in wobble counts. Series that are
   fixed decimal shares of one total come out in an arbitrary order. A blank series can tip a choice
-  too: if it carries the greatest total up to a power of two, the rest are rounded twice as coarsely.
+  too, since it counts toward the greatest total. If it carries that up to a power of two, the
+  others are rounded twice as coarsely.
 - The baseline takes the least wobble at each step, and is never pulled back toward the middle.
 
 ### Scale

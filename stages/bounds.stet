@@ -3,7 +3,7 @@
 //
 // They have to change together. Those of ordinary input are chosen, and README.md gives them. The
 // others follow from those, from `total_bits` in units.stet and from `limit` in powers.stet. The
-// numbers in those files' lemmas, and in projection.stet's, are worked out from these in turn.
+// numbers that are left in powers.stet and in stages/proofs/ are worked out from these in turn.
 
 // Ordinary input.
 
