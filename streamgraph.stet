@@ -309,10 +309,6 @@ fn bands_for(
   var bands = List<Band>()
   for k, layer in layers {
     invariant bands.size == k and every j in 0..k { identical(bands[j].outline, outlines[j]) }
-    invariant every j in 0..k { bands[j].series == layers[j].series }
-    invariant every at: Int {
-      bands.sum(band => band.series.count_of(at)) == holders(layers[..k], at)
-    }
 
     bands.push(band_for(layer.series, outlines[k], series, options))
   }

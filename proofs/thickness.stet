@@ -107,7 +107,7 @@ proof fn layer_is_close(working: Working, series: [Series], layer: Layer, sample
   spec values = layer.series.map(at => value_at(series, at, sample))
   prove every place, at in layer.series { units.is_close(counts[place], values[place], rate) } by {
     prove identical(values[place], rows[at][sample])
-    powers.ldexp_multiplies(rows[at][sample], -working.exponent)
+    powers.ldexp_multiplies(rows[at][sample], -working.exponent)  // That multiplies by the rate.
   }
 
   units.errors_add_up(counts, values, rate)

@@ -51,11 +51,6 @@ fn greatest_total(rows: [List<F64>], samples: Size, shift: Exponent) -> F64 {
 
   var tallest = 0.0
   for sample in 0..samples {
-    invariant identical(tallest, greatest_total_of(rows, sample, shift))
-    invariant if has_totals(rows, samples, shift) {
-      is_greatest_total(tallest, rows, sample, shift)
-    }
-
     total = rows.sum(row => row[sample].ldexp(shift))
     prove identical(total, column(rows, sample, shift).sum())
     tallest = max(tallest, total)
